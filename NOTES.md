@@ -1,0 +1,17 @@
+# Notes
+
+## Open questions
+- **Should a block go back as two plain numbers?** SPEC.md says that callers give each block back once, along with its size. One bit per pair can't tell a second return, or a wrong size, from a good one, and either would corrupt the memory. So the offset and the size travel together in a `Block`, which can't be copied, changed or made up.
+- **Are there keyboards whose memory isn't a power of two, such as 48 MiB?** It could never be "one whole block", so it's refused. Such a keyboard can use one allocator for 32 MiB and another for 16.
+
+## What must always hold
+1. No two loaded sounds share a byte, and none reaches outside the memory.
+2. Loading or dropping a sound never moves or changes another.
+3. A sound gets all the room it asked for, and is refused only when no free block is large enough.
+4. A refusal changes nothing.
+5. Once every sound is dropped, the memory is one whole block again.
+6. The music never pauses: a call takes at most a few steps for each size level, and never uses the heap.
+
+## Other rules
+- A request is cut from the smallest free block that holds it. Among blocks of that size, the one that became free last is used.
+- When a block is halved, the request keeps the lower half.
