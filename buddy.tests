@@ -1,0 +1,59 @@
+test "a new memory is one whole block" {
+  capacity = each(256, 512, 1 << 16, 1 << 26)
+  var allocator = Allocator.new(capacity)
+  expect allocator.largest_free() == capacity and allocator.free_bytes == capacity
+
+  block = allocator.allocate(capacity)
+  expect block.offset == 0 and block.size == capacity
+  expect allocator.largest_free() == 0 and allocator.free_bytes == 0
+}
+
+test "a memory that couldn't be one block is refused" {
+  bad = each(Int.min_value(), -256, 0, 128, 255, 257, 48 << 20, 1 << 40, Int.max_value())
+  expect Allocator.new(bad) fails BadCapacity { .. }
+}
+
+fn size_given(size: Int) -> Int {
+  var allocator = Allocator.new(1 << 20)
+  allocator.allocate(size).size
+}
+
+test size_given {
+  0       => 256
+  1       => 256
+  256     => 256
+  257     => 512
+  512     => 512
+  88_200  => 131_072
+  524_289 => 1_048_576
+}
+
+test "a request keeps the lower half, and the upper halves stay free" {
+  var allocator = Allocator.new(2048)
+  for (size, offset) in [(256, 0), (1024, 1024), (512, 512), (256, 256)] {
+    expect allocator.allocate(size).offset == offset
+  }
+
+  expect allocator.allocate(0) fails NoRoom { requested: 0, largest_free: 0 }
+}
+
+test "a large block isn't halved while a smaller one would do" {
+  var allocator = Allocator.new(4096)
+  _ = allocator.allocate(512)
+  expect allocator.allocate(256).offset == 512
+  expect allocator.largest_free() == 2048
+}
+
+test "a request that's too large is refused, however large it is" {
+  var allocator = Allocator.new(4096)
+  _ = allocator.allocate(1)
+  size = each(2049, 4096, 4097, 1 << 39, (1 << 39) + 1, Int.max_value())
+  expect allocator.allocate(size) fails NoRoom { largest_free: 2048, .. }
+  expect allocator.free_bytes == 3840 and allocator.allocate(2048).offset == 2048
+}
+
+expect "{NoRoom { requested: 600, largest_free: 512 }}"
+  == "no room for 600 bytes: the largest free block has 512"
+
+expect "{BadCapacity { capacity: 300 }}"
+  == "a memory's size has to be a power of two from 256 to 549755813888 bytes, and 300 isn't"
