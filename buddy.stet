@@ -6,6 +6,7 @@
 pub module
 
 import ./free_lists { FreeLists, Level, Position, max_level }
+import ./pair_bits { PairBits }
 
 const smallest_block_bits = 8
 
@@ -17,6 +18,9 @@ pub const max_capacity = smallest_block << max_level
 
 // The bytes from `offset` up to `offset + size`, which belong to whoever holds this value. The size
 // is a power of two, and the offset is a multiple of it.
+//
+// A pair's bit can't tell if a block comes back twice, or with the wrong size. So a Block can't be
+// copied or changed, and only `allocate` makes one. If it's never given to `free`, it stays in use.
 pub unique type Block { pub readonly offset: Size, pub readonly size: Size }
 
 // It's unique because a copy would hand out the same bytes again.
@@ -26,6 +30,7 @@ pub unique type Allocator {
   // The total size of the free blocks. One request can get at most `largest_free()` of it.
   pub readonly free_bytes: Size,
   lists: FreeLists,
+  pairs: PairBits,
 }
 
 // The memory's size isn't a power of two from `smallest_block` to `max_capacity`.
@@ -55,9 +60,10 @@ pub fn Allocator.new(capacity: Int) -> Allocator fails BadCapacity {
   }
 
   top = level_of(capacity)
-  var lists = FreeLists.new(top)
+  var lists = FreeLists.new(top), pairs = PairBits.new(top)
   lists.push(top, 0)
-  Allocator { capacity, free_bytes: capacity, lists }
+  _ = pairs.flip(top, 0)
+  Allocator { capacity, free_bytes: capacity, lists, pairs }
 }
 
 // Returns the size of the largest free block, or 0 if the memory is full.
@@ -73,12 +79,35 @@ pub fn Allocator.allocate(edit self, size: Int) -> Block fails NoRoom {
   wanted = level_of(size)
   found = @lists.lowest_stocked(wanted) else fail @no_room(size)
   position = @lists.pop(found)
+  _ = @pairs.flip(found, position)
 
   // Halve the block until it's the right size, leaving each upper half free.
-  for level in wanted..found { @lists.push(level, position + (1 << level)) }
+  for level in wanted..found {
+    @lists.push(level, position + (1 << level))
+    _ = @pairs.flip(level, position)
+  }
 
   @free_bytes -= size_at(wanted)
   Block { offset: position * smallest_block, size: size_at(wanted) }
+}
+
+// Takes back a block that this allocator handed out, and merges it with its buddy for as long as
+// that's free too.
+pub fn Allocator.free(edit self, take block: Block) {
+  require block.offset + block.size <= @capacity
+
+  Block { offset, size } = take block
+  var level = level_of(size), position: Position = offset / smallest_block
+
+  // A bit that the flip clears was set, which means that the buddy is free.
+  while not @pairs.flip(level, position) {
+    @lists.remove(level, position ^ (1 << level))
+    position &= ~(1 << level)
+    level += 1
+  }
+
+  @lists.push(level, position)
+  @free_bytes += size
 }
 
 fn Allocator.no_room(self, requested: Int) -> NoRoom {

@@ -52,6 +52,50 @@ test "a request that's too large is refused, however large it is" {
   expect allocator.free_bytes == 3840 and allocator.allocate(2048).offset == 2048
 }
 
+test "two buddies merge, whichever comes back first" {
+  var allocator = Allocator.new(512)
+  var blocks: List<Block> = [allocator.allocate(256), allocator.allocate(256)]
+  allocator.free(blocks.remove(each(0, 1)))
+  expect allocator.largest_free() == 256
+  allocator.free(blocks.remove(0))
+  expect allocator.largest_free() == 512 and allocator.free_bytes == 512
+}
+
+test "free neighbors that aren't buddies stay apart" {
+  var allocator = Allocator.new(1024)
+  var blocks = List.filled_by(4, _ => allocator.allocate(256))
+  allocator.free(blocks.remove(2))
+  allocator.free(blocks.remove(1))
+  expect allocator.free_bytes == 512
+  expect allocator.allocate(512) fails NoRoom { largest_free: 256, .. }
+
+  // The block that became free last is used first.
+  expect allocator.allocate(256).offset == 256
+}
+
+test "a block doesn't merge with a buddy that's only partly free" {
+  var allocator = Allocator.new(1024)
+  loop_block = allocator.allocate(512)
+  first_hit = allocator.allocate(256)
+  second_hit = allocator.allocate(256)
+  allocator.free(first_hit)
+  allocator.free(loop_block)
+  expect allocator.largest_free() == 512 and allocator.free_bytes == 768
+
+  allocator.free(second_hit)
+  expect allocator.largest_free() == 1024
+}
+
+test "one small block merges all the way back up" {
+  capacity = each(256, 512, 1 << 14, 1 << 15, 1 << 26)
+  var allocator = Allocator.new(capacity)
+  for size in [1, capacity, 1] {
+    block = allocator.allocate(size)
+    allocator.free(block)
+    expect allocator.largest_free() == capacity and allocator.free_bytes == capacity
+  }
+}
+
 expect "{NoRoom { requested: 600, largest_free: 512 }}"
   == "no room for 600 bytes: the largest free block has 512"
 
