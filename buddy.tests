@@ -1,3 +1,6 @@
+import random
+import ./model { Model, Span }
+
 test "a new memory is one whole block" {
   capacity = each(256, 512, 1 << 16, 1 << 26)
   var allocator = Allocator.new(capacity)
@@ -101,3 +104,120 @@ expect "{NoRoom { requested: 600, largest_free: 512 }}"
 
 expect "{BadCapacity { capacity: 300 }}"
   == "a memory's size has to be a power of two from 256 to 549755813888 bytes, and 300 isn't"
+
+// An allocator beside the plain model. The two are compared after every call.
+data Trial { allocator: Allocator, model: Model }
+
+fn Trial.new(capacity: Int) -> Trial {
+  Trial { allocator: Allocator.new(capacity), model: Model { capacity } }
+}
+
+fn Trial.load(edit self, size: Int) {
+  answers = @model.answers(size)
+  before = @allocator.twin()
+  block = @allocator.allocate(size) catch refusal {
+    expect answers.is_empty()
+    expect refusal == NoRoom { requested: size, largest_free: before.largest_free() }
+    expect @allocator.lists == before.lists and @allocator.pairs == before.pairs
+    @compare()
+    return
+  }
+
+  span = Span { offset: block.offset, size: block.size }
+  expect answers.has(span)
+
+  // These would hold of any allocator, and don't depend on the model's idea of a free block.
+  expect span.size >= size and span.offset + span.size <= @model.capacity
+  expect not @model.live.any(other => other.overlaps(span))
+
+  @model.live.push(span)
+  @compare()
+}
+
+fn Trial.drop(edit self, index: Int) {
+  Span { offset, size } = @model.live.remove(index)
+  @allocator.free(Block { offset, size })
+  @compare()
+}
+
+fn Trial.compare(self) {
+  free = @model.free_blocks()
+  expect @allocator.listed_blocks().sorted_by(span => span.offset) == free
+  expect @allocator.free_bytes == free.sum(span => span.size)
+  expect @allocator.largest_free() == (free.map(span => span.size).max() else 0)
+
+  // Flipping each free block's bit clears it, and then no bit is left.
+  var pairs = @allocator.pairs
+  for span in free {
+    expect not pairs.flip(level_of(span.size), span.offset / smallest_block)
+  }
+
+  expect pairs == PairBits.new(level_of(@model.capacity))
+}
+
+fn Allocator.twin(self) -> Allocator {
+  Allocator { capacity: @capacity, free_bytes: @free_bytes, lists: @lists, pairs: @pairs }
+}
+
+// Returns what's on the free lists, in the order that requests would take it.
+fn Allocator.listed_blocks(self) -> List<Span> {
+  var lists = @lists, spans = List<Span>()
+  while lists.lowest_stocked(0) is some(level) {
+    spans.push(Span { offset: lists.pop(level) * smallest_block, size: size_at(level) })
+  }
+
+  spans
+}
+
+// A load asks for a power of two, or a byte less or more. A drop picks one of the live blocks.
+type Exponent = Int where 7 <= it <= 17
+type Nudge = Int where -1 <= it <= 1
+type Step = load(Exponent, Nudge) | drop(u8)
+
+test "any loads and drops agree with the model" (memory: Exponent, steps: List<Step>) {
+  var trial = Trial.new(2 << memory)
+  for step in steps {
+    match step {
+      :load(exponent, nudge) => trial.load((1 << exponent) + nudge)
+      :drop(pick) => if trial.model.live.size > 0 { trial.drop(Int(pick) % trial.model.live.size) }
+    }
+  }
+
+  while trial.model.live.size > 0 { trial.drop(0) }
+  expect trial.allocator.allocate(2 << memory).offset == 0
+}
+
+// Generated lists of steps are short, so they seldom make a long free list.
+test "a crowded memory agrees with the model" (seed: u32) {
+  var trial = Trial.new(1 << 15), rng = random.new(seed)
+  for _ in 0..60 { trial.load(rng.below(1024)) }
+  for _ in 0..100 {
+    if trial.model.live.size > 0 and rng.chance(0.6) {
+      trial.drop(rng.below(trial.model.live.size))
+    } else {
+      trial.load(rng.below(1024))
+    }
+  }
+}
+
+test "every call agrees with the model, in every state of a memory of eight smallest blocks" {
+  var waiting: List<Trial> = [Trial.new(2048)]
+  var seen = Set<(List<Span>, List<Span>)>(), layouts = Set<List<Span>>()
+  sizes = [256, 512, 1024, 2048, 4096]
+  while waiting.pop() is some(trial) {
+    layout = trial.model.live.sorted_by(span => span.offset)
+    state = (layout, trial.allocator.listed_blocks())
+    if seen.has(state) { continue }
+    seen.add(state)
+    layouts.add(layout)
+
+    for call in 0..sizes.size + layout.size {
+      var next = Trial { allocator: trial.allocator.twin(), model: trial.model }
+      if call < sizes.size { next.load(sizes[call]) } else { next.drop(call - sizes.size) }
+      waiting.push(next)
+    }
+  }
+
+  // A block is live, or else it's any layout of each half. From 2, that gives 5, 26 and then 677.
+  expect layouts.size == 677
+}
