@@ -55,6 +55,13 @@ NoRoom is Shown {
 // Returns an allocator for a memory of `capacity` bytes, all of them free. This is the only call
 // that uses the heap, so make it before the music starts.
 pub fn Allocator.new(capacity: Int) -> Allocator fails BadCapacity {
+  claim succeeds == (256 <= capacity <= 1 << 39 and capacity.is_power_of_two())
+  claim if succeeds {
+    result.capacity == capacity
+      and result.free_bytes == capacity
+      and result.largest_free() == capacity
+  }
+
   if not (smallest_block <= capacity <= max_capacity and capacity.is_power_of_two()) {
     fail BadCapacity { capacity }
   }
@@ -75,7 +82,20 @@ pub fn Allocator.largest_free(self) -> Size {
 pub fn Allocator.allocate(edit self, size: Int) -> Block fails NoRoom {
   require size >= 0
 
-  if size > @capacity { fail @no_room(size) }
+  // Even a request for no bytes needs a block.
+  claim fails == ((old self).largest_free() < max(size, 1))
+  claim if fails { identical(self, old self) }
+  claim if succeeds {
+    result.size >= max(size, 256) and result.size.is_power_of_two()
+  }
+
+  claim if succeeds { result.size == 256 or result.size < 2 * size }
+  claim if succeeds { @free_bytes == old @free_bytes - result.size }
+  claim terminates
+  claim never allocates
+  claim never frees
+
+  if size > max_capacity { fail @no_room(size) }
   wanted = level_of(size)
   found = @lists.lowest_stocked(wanted) else fail @no_room(size)
   position = @lists.pop(found)
@@ -95,6 +115,13 @@ pub fn Allocator.allocate(edit self, size: Int) -> Block fails NoRoom {
 // that's free too.
 pub fn Allocator.free(edit self, take block: Block) {
   require block.offset + block.size <= @capacity
+
+  // The room that comes back can be used at once.
+  claim @largest_free() >= old block.size
+  claim @free_bytes == old @free_bytes + old block.size
+  claim terminates
+  claim never allocates
+  claim never frees
 
   Block { offset, size } = take block
   var level = level_of(size), position: Position = offset / smallest_block
