@@ -163,6 +163,7 @@ fn Allocator.twin(self) -> Allocator {
 fn Allocator.listed_blocks(self) -> List<Span> {
   var lists = @lists, spans = List<Span>()
   while lists.lowest_stocked(0) is some(level) {
+    expect spans.size < @capacity / smallest_block  // A broken list might never run out.
     spans.push(Span { offset: lists.pop(level) * smallest_block, size: size_at(level) })
   }
 

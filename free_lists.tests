@@ -5,6 +5,7 @@ fn listed(lists: FreeLists, level: Level) -> List<Int> {
     next = lists.links[node / 2].next
     expect lists.links[next / 2].previous == node
     if next == head_node(level) { return positions }
+    expect positions.size < lists.links.size  // A broken ring might never get back to its head.
     positions.push(Int(next) - first_block_node)
     node = next
   }
@@ -49,4 +50,10 @@ test "the highest level has a list too" {
   lists.push(max_level, 0)
   expect lists.lowest_stocked(0) == max_level and lists.highest_stocked() == max_level
   expect lists.pop(max_level) == 0 and lists.highest_stocked() is none
+}
+
+test "no head shares its links with a block" {
+  var lists = FreeLists.new(1)
+  lists.push(0, each(0, 1))
+  for level in 1..=max_level { expect listed(lists, level).is_empty() }
 }
