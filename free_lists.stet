@@ -21,6 +21,10 @@ const first_block_node = 2 * (max_level + 1)
 
 type Links { previous: Node, next: Node }
 
+// What the table starts with. It isn't zeros, since the system would then put off mapping each page
+// until its first use, in the middle of a song.
+const unused = Links { previous: u32.max_value(), next: u32.max_value() }
+
 pub type FreeLists {
   links: List<Links>,
   // Bit n is set when level n's list has a block, so that no search has to visit empty lists.
@@ -34,7 +38,7 @@ fn block_node(position: Position) -> Node { u32(first_block_node + position) }
 // Returns empty lists for a memory that's one block at the level `top`.
 pub fn FreeLists.new(top: Level) -> FreeLists {
   node_count = first_block_node + (1 << top)
-  var links = List.filled(node_count.ceil_div(2), Links { previous: 0, next: 0 })
+  var links = List.filled(node_count.ceil_div(2), unused)
   for level in 0..=max_level {
     head = head_node(level)
     links[head / 2] = Links { previous: head, next: head }

@@ -10,7 +10,8 @@ pub type PairBits { top: Level, words: List<u64> }
 
 // Returns clear bits for a memory that's one block at the level `top`.
 pub fn PairBits.new(top: Level) -> PairBits {
-  PairBits { top, words: List.filled((1 << top).ceil_div(64), u64(0)) }
+  // Writing each word maps its page now. `List.filled` with zeros would leave that for mid-song.
+  PairBits { top, words: List.filled_by((1 << top).ceil_div(64), _ => u64(0)) }
 }
 
 // Records that a block was taken or returned. Returns true if exactly one of its pair is now free.
