@@ -2,7 +2,7 @@
 
 ## Open questions
 - **Should a block go back as two plain numbers?** SPEC.md says that callers give each block back once, along with its size. One bit per pair can't tell a second return, or a wrong size, from a good one, and either would corrupt the memory. So the offset and the size travel together in a `Block`, which can't be copied, changed or made up.
-- **Are there keyboards whose memory isn't a power of two, such as 48 MiB?** It could never be "one whole block", so it's refused. Such a keyboard can use one allocator for 32 MiB and another for 16.
+- **Are there keyboards whose memory isn't a power of two, such as 48 MiB?** It could never be "one whole block", so it's refused.
 
 ## What must always hold
 1. No two loaded sounds share a byte, and none reaches outside the memory.

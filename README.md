@@ -1,3 +1,65 @@
 # buddy
+A binary buddy allocator that shares a sampling keyboard's fixed sound memory among short hits and long loops. It hands out offsets to blocks whose sizes are powers of two, and never moves a block. You keep the memory itself: the allocator never sees it, so it can't disturb a sound.
 
-A binary buddy allocator for a sampling keyboard's fixed sound memory. SPEC.md describes it, and NOTES.md lists its rules.
+Add it to your project with `stet add PATH_TO_THIS_FOLDER keyboard/buddy`.
+
+```stet
+import keyboard/buddy { Allocator }
+
+fn main() {
+  var allocator = Allocator.new(64 << 20), memory = List.filled(64 << 20, u8(0))
+  kick = List.filled(12_000, u8(127))
+
+  block = allocator.allocate(kick.size) catch refusal {
+    Console.print("{refusal}")
+    return
+  }
+
+  memory[block.offset..block.offset + kick.size].copy_from(kick)
+  Console.print("{block.size} bytes at {block.offset}")  // 16384 bytes at 0
+
+  allocator.free(block)
+  Console.print("{allocator.largest_free()} bytes in one block")  // 67108864 bytes in one block
+}
+```
+
+| Call | What it does |
+|-|-|
+| `Allocator.new(capacity)` | Starts with all of the memory free. Fails with `BadCapacity` unless that's a power of two from 256 bytes to 512 GiB. |
+| `allocate(size)` | Returns a `Block`, with its `offset` and `size`, or fails with `NoRoom`. The size is rounded up to a power of two, and to at least 256. A negative size panics. |
+| `free(block)` | Takes the block back, and merges it with its free buddies. |
+| `largest_free()` | The size of the largest free block, or 0 if there's none. |
+| `free_bytes`, `capacity` | The total size of the free blocks, and of the memory. |
+
+A `Block` can't be copied, changed or made up, so returning one twice or with the wrong size doesn't compile. Two things are up to you. A block that you never free stays in use. And if you have several allocators, each block has to go back to the one that it came from: a stranger's block panics if it's out of range, but otherwise may corrupt the lists. Blocks aren't cleared between sounds.
+
+demo/main.stet is a small keyboard that swaps sounds while a loop plays. To run it: `stet build demo/main.stet -o tmp/demo && tmp/demo`.
+
+## How it works
+- **A free list for each size** (free_lists.stet), linked both ways. One word says which lists have blocks, so finding a block takes no search.
+- **One bit for each pair of buddies** (pair_bits.stet), flipped as either half is taken or returned. If a return clears it, both halves are free and they merge.
+- **The links are in a table of their own,** and not in the free blocks, so the sound memory can be on another chip. The links and bits take about 1.6% of the memory's size: 1 MiB and 32 KiB for 64 MiB. `Allocator.new` sets up both.
+
+`allocate` and `free` each have one loop, which does a fixed amount of work at each level that it passes. These times are for 64 MiB, which has 19 levels, on one core of a server. To get yours: `stet build bench/main.stet -o tmp/bench && tmp/bench`.
+
+| Load | Calls | Total | Mean for a call |
+|-|-:|-:|-:|
+| A made-up performance of 100 songs, in nearly full memory | 10 million | 0.09 s | 9 ns |
+| Filling it with the smallest blocks, and dropping them at random | 10 million | 0.24 s | 23 ns |
+| Halving or merging at every level, in every call | 10 million | 0.7 s | 69 ns |
+
+## What's proved
+These hold for every call that doesn't panic.
+- `Allocator.new` accepts exactly the capacities above, and `largest_free()` and `free_bytes` start as the whole capacity.
+- A request is refused exactly when `largest_free()` is 0 or less than the size asked for. That `largest_free()` matches the memory that's really free is only tested.
+- A refusal changes nothing.
+- A block's size is the smallest power of two, from 256 up, that holds the request.
+- `free_bytes` falls and rises by exactly each block's size, and after a `free`, `largest_free()` is at least that size.
+- `allocate` and `free` always end. The compiler also checks that neither uses the heap.
+
+## What's only tested
+- Live blocks never overlap, stay inside the memory, and start at a multiple of their size.
+- Free buddies always merge, so the memory is one block again once everything is dropped.
+- No proper use panics. Indexes and ranges in the tables are checked at run time.
+
+The tests compare the lists and bits with a plain model (model.tests) after every call, on generated runs and in every reachable state of a memory of eight smallest blocks. test/full_performance.stet checks each load, drop and refusal of the whole performance against a map of which sound is where. The cost of a call is measured, and not proved.
