@@ -1,17 +1,16 @@
-// Times the allocator in 64 MiB, on the made-up performance and on its two hardest loads.
+// Times the allocator on the made-up performance, on its two hardest loads and on a tiny one.
 
 import buddy { Allocator, Block, smallest_block }
 import random
 
-import ./performance { Cue, Listener, capacity, compose, play }
+import ./performance { Song, Tally, capacity, compose, play }
 
-// A listener that does nothing, so that only the allocator is timed.
-type Nobody {}
-
-Nobody is Listener {
-  fn loaded(edit self, _cue: Cue, _block: Block) {}
-  fn refused(edit self, _cue: Cue) {}
-  fn dropped(edit self, _slot: u16, _block: Block) {}
+// Plays the songs over and over. Returns the number of calls.
+fn perform(songs: [Song], repeats: Size) -> Int {
+  var tally = Tally {}
+  play(songs, repeats, edit tally)
+  Console.print("{tally}")
+  tally.loads + tally.drops + tally.refusals
 }
 
 // In an empty memory, each call halves or merges at every level. Returns the number of calls.
@@ -42,6 +41,18 @@ fn fill_and_scatter(order: [Int], rounds: Size) -> Int {
   2 * rounds * order.size
 }
 
+// Sets up a memory of 4 KiB for just one sound, over and over. Returns the number of calls.
+fn tiny_memories(rounds: Size) -> Int {
+  for round in 0..rounds {
+    var allocator = Allocator.new(4096)
+    block = allocator.allocate(round % 4096)
+    allocator.free(block)
+    if allocator.largest_free() != 4096 { panic("the memory isn't whole") }
+  }
+
+  3 * rounds
+}
+
 fn report<E>(name: Str, work: fn() -> Int fails E) fails E {
   start = Clock.monotonic()
   calls = work()
@@ -53,16 +64,12 @@ fn report<E>(name: Str, work: fn() -> Int fails E) fails E {
 }
 
 fn main() {
-  songs = List.filled_by(100, seed => compose(seed, 50_000))
-  report("performance", () => {
-    var nobody = Nobody {}
-    tally = play(songs, edit nobody)
-    tally.loads + tally.drops + tally.refusals
-  })
-
+  songs = List.filled_by(20, seed => compose(seed, 50_000))
+  report("performance", () => perform(songs, 235))
   report("halve and merge", () => halve_and_merge(5_000_000))
 
   var order = List.filled_by(capacity / smallest_block, index => index), rng = random.new(1)
   rng.shuffle(edit order)
   report("fill and scatter", () => fill_and_scatter(order, 20))
+  report("tiny memories", () => tiny_memories(2_000_000))
 }
