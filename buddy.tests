@@ -1,5 +1,6 @@
 import random
 import ./model { Model, Span }
+import ./plain { PlainAllocator }
 
 test "a new memory is one whole block" {
   capacity = each(256, 512, 1 << 16, 1 << 26)
@@ -105,18 +106,23 @@ expect "{NoRoom { requested: 600, largest_free: 512 }}"
 expect "{BadCapacity { capacity: 300 }}"
   == "a memory's size has to be a power of two from 256 to 549755813888 bytes, and 300 isn't"
 
-// An allocator beside the plain model. The two are compared after every call.
-data Trial { allocator: Allocator, model: Model }
+// An allocator beside the model and the plain allocator. They're compared after every call.
+data Trial { allocator: Allocator, model: Model, plain: PlainAllocator }
 
 fn Trial.new(capacity: Int) -> Trial {
-  Trial { allocator: Allocator.new(capacity), model: Model { capacity } }
+  Trial {
+    allocator: Allocator.new(capacity),
+    model: Model { capacity },
+    plain: PlainAllocator.new(capacity),
+  }
 }
 
 fn Trial.load(edit self, size: Int) {
   answers = @model.answers(size)
+  plain_answer = @plain.allocate(size)
   before = @allocator.twin()
   block = @allocator.allocate(size) catch refusal {
-    expect answers.is_empty()
+    expect answers.is_empty() and plain_answer is none
     expect refusal == NoRoom { requested: size, largest_free: before.largest_free() }
     expect @allocator.lists == before.lists and @allocator.pairs == before.pairs
     @compare()
@@ -124,7 +130,7 @@ fn Trial.load(edit self, size: Int) {
   }
 
   span = Span { offset: block.offset, size: block.size }
-  expect answers.has(span)
+  expect answers.has(span) and plain_answer == span
 
   // These would hold of any allocator, and don't depend on the model's idea of a free block.
   expect span.size >= size and span.offset + span.size <= @model.capacity
@@ -137,12 +143,15 @@ fn Trial.load(edit self, size: Int) {
 fn Trial.drop(edit self, index: Int) {
   Span { offset, size } = @model.live.remove(index)
   @allocator.free(Block { offset, size })
+  @plain.free(Span { offset, size })
   @compare()
 }
 
 fn Trial.compare(self) {
   free = @model.free_blocks()
-  expect @allocator.listed_blocks().sorted_by(span => span.offset) == free
+  listed = @allocator.listed_blocks()
+  expect listed.sorted_by(span => span.offset) == free
+  expect listed == @plain.free_blocks.reversed().sorted_by(span => span.size)
   expect @allocator.free_bytes == free.sum(span => span.size)
   expect @allocator.largest_free() == (free.map(span => span.size).max() else 0)
 
@@ -213,7 +222,7 @@ test "every call agrees with the model, in every state of a memory of eight smal
     layouts.add(layout)
 
     for call in 0..sizes.size + layout.size {
-      var next = Trial { allocator: trial.allocator.twin(), model: trial.model }
+      var next = Trial { allocator: trial.allocator.twin(), model: trial.model, plain: trial.plain }
       if call < sizes.size { next.load(sizes[call]) } else { next.drop(call - sizes.size) }
       waiting.push(next)
     }

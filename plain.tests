@@ -1,0 +1,35 @@
+// The allocator in its plainest form, with no links and no bits. The model allows any block of the
+// right size, but this makes the same choices as the real one, so their answers can be compared.
+
+import ./model { Span }
+
+const smallest = 256
+
+// The free blocks are in the order that they became free.
+pub data PlainAllocator { free_blocks: List<Span> }
+
+pub fn PlainAllocator.new(capacity: Int) -> PlainAllocator {
+  PlainAllocator { free_blocks: [Span { offset: 0, size: capacity }] }
+}
+
+pub fn PlainAllocator.allocate(edit self, request: Int) -> Span? {
+  best_size = try @free_blocks.filter(span => span.size >= request).map(span => span.size).min()
+  var block = @free_blocks.remove(try @free_blocks.find_last_where(span => span.size == best_size))
+  while block.size / 2 >= max(request, smallest) {
+    (lower, upper) = block.halves()
+    @free_blocks.push(upper)
+    block = lower
+  }
+
+  block
+}
+
+pub fn PlainAllocator.free(edit self, block: Span) {
+  var Span { offset, size } = block
+  while @free_blocks.find(Span { offset: offset ^ size, size }) is some(buddy) {
+    _ = @free_blocks.remove(buddy)
+    (offset, size) = (offset & ~size, 2 * size)
+  }
+
+  @free_blocks.push(Span { offset, size })
+}
