@@ -6,7 +6,6 @@
 pub module
 
 import ./free_lists { FreeLists, Level, Position, max_level }
-import ./pair_bits { PairBits }
 
 const smallest_block_bits = 8
 
@@ -30,7 +29,6 @@ pub unique type Allocator {
   // The total size of the free blocks. One request can get at most `largest_free()` of it.
   pub readonly free_bytes: Size,
   lists: FreeLists,
-  pairs: PairBits,
 }
 
 // The memory's size isn't a power of two from `smallest_block` to `max_capacity`.
@@ -55,8 +53,8 @@ NoRoom is Shown {
 // Returns an allocator for a memory of `capacity` bytes, all of them free. This is the only call
 // that uses the heap, so make it before the music starts.
 pub fn Allocator.new(capacity: Int) -> Allocator fails BadCapacity {
-  claim succeeds == (256 <= capacity <= 1 << 39 and capacity.is_power_of_two())
-  claim if succeeds {
+  tested claim succeeds == (256 <= capacity <= 1 << 39 and capacity.is_power_of_two())
+  tested claim if succeeds {
     result.capacity == capacity
       and result.free_bytes == capacity
       and result.largest_free() == capacity
@@ -67,10 +65,9 @@ pub fn Allocator.new(capacity: Int) -> Allocator fails BadCapacity {
   }
 
   top = level_of(capacity)
-  var lists = FreeLists.new(top), pairs = PairBits.new(top)
+  var lists = FreeLists.new(top)
   lists.push(top, 0)
-  _ = pairs.flip(top, 0)
-  Allocator { capacity, free_bytes: capacity, lists, pairs }
+  Allocator { capacity, free_bytes: capacity, lists }
 }
 
 // Returns the size of the largest free block, or 0 if the memory is full.
@@ -83,14 +80,14 @@ pub fn Allocator.allocate(edit self, size: Int) -> Block fails NoRoom {
   require size >= 0
 
   // Even a request for no bytes needs a block.
-  claim fails == ((old self).largest_free() < max(size, 1))
-  claim if fails { identical(self, old self) }
-  claim if succeeds {
+  tested claim fails == ((old self).largest_free() < max(size, 1))
+  tested claim if fails { identical(self, old self) }
+  tested claim if succeeds {
     result.size >= max(size, 256) and result.size.is_power_of_two()
   }
 
-  claim if succeeds { result.size == 256 or result.size < 2 * size }
-  claim if succeeds { @free_bytes == old @free_bytes - result.size }
+  tested claim if succeeds { result.size == 256 or result.size < 2 * size }
+  tested claim if succeeds { @free_bytes == old @free_bytes - result.size }
   claim terminates
   claim never allocates
   claim never frees
@@ -99,13 +96,9 @@ pub fn Allocator.allocate(edit self, size: Int) -> Block fails NoRoom {
   wanted = level_of(size)
   found = @lists.lowest_stocked(wanted) else fail @no_room(size)
   position = @lists.pop(found)
-  _ = @pairs.flip(found, position)
 
   // Halve the block until it's the right size, leaving each upper half free.
-  for level in wanted..found {
-    @lists.push(level, position + (1 << level))
-    _ = @pairs.flip(level, position)
-  }
+  for level in wanted..found { @lists.push(level, position + (1 << level)) }
 
   @free_bytes -= size_at(wanted)
   Block { offset: position * smallest_block, size: size_at(wanted) }
@@ -117,8 +110,8 @@ pub fn Allocator.free(edit self, take block: Block) {
   require block.offset + block.size <= @capacity
 
   // The room that comes back can be used at once.
-  claim @largest_free() >= old block.size
-  claim @free_bytes == old @free_bytes + old block.size
+  tested claim @largest_free() >= old block.size
+  tested claim @free_bytes == old @free_bytes + old block.size
   claim terminates
   claim never allocates
   claim never frees
@@ -126,9 +119,8 @@ pub fn Allocator.free(edit self, take block: Block) {
   Block { offset, size } = take block
   var level = level_of(size), position: Position = offset / smallest_block
 
-  // A bit that the flip clears was set, which means that the buddy is free.
-  while not @pairs.flip(level, position) {
-    @lists.remove(level, position ^ (1 << level))
+  while @lists.is_buddy_free(level, position) {
+    @lists.remove_buddy(level, position)
     position &= ~(1 << level)
     level += 1
   }

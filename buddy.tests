@@ -124,7 +124,7 @@ fn Trial.load(edit self, size: Int) {
   block = @allocator.allocate(size) catch refusal {
     expect answers.is_empty() and plain_answer is none
     expect refusal == NoRoom { requested: size, largest_free: before.largest_free() }
-    expect @allocator.lists == before.lists and @allocator.pairs == before.pairs
+    expect @allocator.lists == before.lists
     @compare()
     return
   }
@@ -155,17 +155,24 @@ fn Trial.compare(self) {
   expect @allocator.free_bytes == free.sum(span => span.size)
   expect @allocator.largest_free() == (free.map(span => span.size).max() else 0)
 
-  // Flipping each free block's bit clears it, and then no bit is left.
-  var pairs = @allocator.pairs
-  for span in free {
-    expect not pairs.flip(level_of(span.size), span.offset / smallest_block)
+  // Each free block's bit is set, and taking them all leaves no bit. The whole memory has no pair.
+  var lists = @allocator.lists
+  for span in listed {
+    level = level_of(span.size)
+    buddy = (span.offset ^ span.size) % @model.capacity / smallest_block
+    expect lists.is_buddy_free(level, buddy) == (span.size < @model.capacity)
+    _ = lists.pop(level)
   }
 
-  expect pairs == PairBits.new(level_of(@model.capacity))
+  for level in 0..level_of(@model.capacity) {
+    for position in 0..@model.capacity / smallest_block by 2 << level {
+      expect not lists.is_buddy_free(level, position)
+    }
+  }
 }
 
 fn Allocator.twin(self) -> Allocator {
-  Allocator { capacity: @capacity, free_bytes: @free_bytes, lists: @lists, pairs: @pairs }
+  Allocator { capacity: @capacity, free_bytes: @free_bytes, lists: @lists }
 }
 
 // Returns what's on the free lists, in the order that requests would take it.

@@ -1,9 +1,13 @@
-// One list of free blocks for each size. Every operation takes constant time.
+// One list of free blocks for each size, and one bit for each pair of buddies.
 //
-// Each list is a ring that's linked both ways, so a block can leave from the middle when its buddy
-// comes back. A ring includes a head that isn't a block, so its ends need no special case.
+// Both are in one table, with an entry for each pair. At most one half of a pair is ever listed,
+// since two would have merged, so the halves share their links. A call then finds a block's bit and
+// its links in one place, and the entries of blocks of one size are close together in the cache.
+//
+// The pairs are numbered as in a binary heap: pair 1 is the halves of the memory, and pairs 2n and
+// 2n + 1 are inside the halves of pair n.
 
-// A block's links are u32s, which have room for 2^31 positions and the heads.
+// A link is a u32, which has room for 2^31 positions.
 pub const max_level = 31
 
 // A block at level n is 2^n smallest blocks long.
@@ -12,75 +16,89 @@ pub type Level = Int where 0 <= it <= max_level
 // Where a block starts, counted in smallest blocks.
 pub type Position = Int where 0 <= it < 1 << max_level
 
-// A member of a ring, which is a head or a block. Nodes 2n and 2n + 1 share one entry in the table.
-// That halves the table, and is safe because two smallest buddies are never both listed: they would
-// have merged. The heads come first, and use only the even numbers.
-type Node = u32
+// A block's position plus the length of the memory, so that one shift gives its pair's number.
+type Link = u32
 
-const first_block_node = 2 * (max_level + 1)
+// The end of a list. It leads to entry 0, so the last block needs no special case. That entry isn't
+// a pair's, and its `back` means nothing. Its `next` serves the whole memory, which has no buddy.
+const end: Link = 0
 
-type Links { previous: Node, next: Node }
+// The lowest bit of `back` is the pair's bit, which is set when exactly one half is listed. The
+// rest is the link to the block before that half, which finds its pair without the lowest bit. That
+// link is out of date in a list's front block, so that taking a block writes to no other's entry.
+type Entry { next: Link, back: u32 }
+
+const pair_bit: u32 = 1
 
 // What the table starts with. It isn't zeros, since the system would then put off mapping each page
 // until its first use, in the middle of a song.
-const unused = Links { previous: u32.max_value(), next: u32.max_value() }
+const unused = Entry { next: u32.max_value(), back: ~pair_bit }
 
-pub type FreeLists {
-  links: List<Links>,
-  // Bit n is set when level n's list has a block, so that no search has to visit empty lists.
-  stocked: u32,
-}
+// There are as many entries as there are smallest blocks in the memory.
+pub type FreeLists { entries: List<Entry>, fronts: [Link; max_level + 1] }
+  where entries.size <= 1 << max_level
 
-fn head_node(level: Level) -> Node { u32(2 * level) }
+fn pair_of(level: Level, link: Link) -> Size { Int(link) >> (level + 1) }
 
-fn block_node(position: Position) -> Node { u32(first_block_node + position) }
+fn FreeLists.link_to(self, position: Position) -> Link { u32(@entries.size + position) }
 
 // Returns empty lists for a memory that's one block at the level `top`.
 pub fn FreeLists.new(top: Level) -> FreeLists {
-  node_count = first_block_node + (1 << top)
-  var links = List.filled(node_count.ceil_div(2), unused)
-  for level in 0..=max_level {
-    head = head_node(level)
-    links[head / 2] = Links { previous: head, next: head }
-  }
-
-  FreeLists { links, stocked: 0 }
+  FreeLists { entries: List.filled(1 << top, unused), fronts: [end; max_level + 1] }
 }
 
 // Returns the lowest level that has a free block, from `level` up.
 pub fn FreeLists.lowest_stocked(self, level: Level) -> Level? {
-  candidates = @stocked >> level
-  if candidates == 0 { none } else { level + candidates.trailing_zeros() }
+  for candidate in level..=max_level {
+    if @fronts[candidate] != end { return candidate }
+  }
+
+  none
 }
 
 pub fn FreeLists.highest_stocked(self) -> Level? {
-  if @stocked == 0 { none } else { Int(@stocked).bit_width() - 1 }
+  for candidate in reverse 0..=max_level {
+    if @fronts[candidate] != end { return candidate }
+  }
+
+  none
 }
 
-// Puts a block at the front of its level's list.
+// Reads the bit of a block that isn't listed itself.
+pub fn FreeLists.is_buddy_free(self, level: Level, position: Position) -> Bool {
+  pair = pair_of(level, @link_to(position))
+  (@entries[pair].back & pair_bit) != 0 and pair != 0
+}
+
+// Puts a block at the front of its level's list, and sets its pair's bit, which has to be clear.
 pub fn FreeLists.push(edit self, level: Level, position: Position) {
-  head = head_node(level)
-  node = block_node(position)
-  next = @links[head / 2].next
-  @links[node / 2] = Links { previous: head, next }
-  @links[next / 2].previous = node
-  @links[head / 2].next = node
-  @stocked |= u32(1) << level
+  link = @link_to(position)
+  next = @fronts[level]
+  @entries[pair_of(level, link)] = Entry { next, back: pair_bit }
+  @entries[pair_of(level, next)].back = link | pair_bit
+  @fronts[level] = link
 }
 
-// Takes the block at the front of a level's list, which mustn't be empty.
+// Takes the block at the front of a level's list, which mustn't be empty, and clears its pair's
+// bit.
 pub fn FreeLists.pop(edit self, level: Level) -> Position {
-  position = Int(@links[head_node(level) / 2].next) - first_block_node
-  @remove(level, position)
-  position
+  link = @fronts[level]
+  edit entry = @entries[pair_of(level, link)]
+  @fronts[level] = entry.next
+  entry.back = 0
+  Int(link) - @entries.size
 }
 
-// Takes a block out of its level's list, which it has to be in.
-pub fn FreeLists.remove(edit self, level: Level, position: Position) {
-  Links { previous, next } = @links[block_node(position) / 2]
-  @links[previous / 2].next = next
-  @links[next / 2].previous = previous
+// Takes a block's buddy out of its list, which it has to be in, and clears their bit.
+pub fn FreeLists.remove_buddy(edit self, level: Level, position: Position) {
+  pair = pair_of(level, @link_to(position))
+  Entry { next, back } = @entries[pair]
+  front = @fronts[level]
 
-  // If the block's two neighbors are the same node, only the head is left.
-  @stocked &= ~(u32(Int(previous == next)) << level)
+  // Whether the buddy is at the front is hard to predict, so both cases make the same writes.
+  is_front = pair_of(level, front) == pair
+  @fronts[level] = if is_front { next } else { front }
+  @entries[if is_front { pair } else { pair_of(level, back) }].next = next
+  @entries[pair_of(level, next)].back = back
+  @entries[pair].back = 0
 }

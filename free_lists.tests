@@ -1,14 +1,17 @@
-// Returns a level's blocks from front to back, and checks that each link has its match going back.
+// Returns a level's blocks from front to back. Checks that each one's bit is set, and that each but
+// the first links back to the one before it.
 fn listed(lists: FreeLists, level: Level) -> List<Int> {
-  var positions = List<Int>(), node = head_node(level)
-  loop {
-    next = lists.links[node / 2].next
-    expect lists.links[next / 2].previous == node
-    if next == head_node(level) { return positions }
-    expect positions.size < lists.links.size  // A broken ring might never get back to its head.
-    positions.push(Int(next) - first_block_node)
-    node = next
+  var positions = List<Int>(), previous = end, link = lists.fronts[level]
+  while link != end {
+    entry = lists.entries[pair_of(level, link)]
+    expect (entry.back & pair_bit) != 0
+    expect previous == end or entry.back == (previous | pair_bit)
+    expect positions.size < lists.entries.size  // A broken list might never end.
+    positions.push(Int(link) - lists.entries.size)
+    (previous, link) = (link, entry.next)
   }
+
+  positions
 }
 
 test "new lists are empty" {
@@ -28,7 +31,7 @@ test "a block can leave from the front, the middle or the back" {
   var lists = FreeLists.new(4)
   for position in [8, 4, 0] { lists.push(1, position) }
   leaving = each(0, 4, 8)
-  lists.remove(1, leaving)
+  lists.remove_buddy(1, leaving + 2)
   expect listed(lists, 1) == [0, 4, 8].filter(position => position != leaving)
   expect lists.lowest_stocked(0) == 1
 }
@@ -41,7 +44,7 @@ test "a search passes over empty lists" {
   expect lists.lowest_stocked(2) == 4 and lists.lowest_stocked(5) is none
   expect lists.highest_stocked() == 4
 
-  lists.remove(4, 16)
+  lists.remove_buddy(4, 0)
   expect lists.lowest_stocked(2) is none and lists.highest_stocked() == 1
 }
 
@@ -52,8 +55,39 @@ test "the highest level has a list too" {
   expect lists.pop(max_level) == 0 and lists.highest_stocked() is none
 }
 
-test "no head shares its links with a block" {
+test "a block in one list appears in no other" {
   var lists = FreeLists.new(1)
   lists.push(0, each(0, 1))
   for level in 1..=max_level { expect listed(lists, level).is_empty() }
+}
+
+test "a block that came to the front leaves without following its old link back" {
+  var lists = FreeLists.new(4)
+  for position in [8, 4, 0] { lists.push(1, position) }
+  expect lists.pop(1) == 0
+  lists.remove_buddy(1, 6)
+  lists.push(1, 2)
+  expect listed(lists, 1) == [2, 8]
+}
+
+test "two buddies flip the same bit" {
+  var lists = FreeLists.new(8)
+  level = each(0..8)
+  (block, buddy) = each((0, 1 << level), (1 << level, 0))
+  lists.push(level, block)
+  expect lists.is_buddy_free(level, buddy)
+  if each(true, false) { lists.remove_buddy(level, buddy) } else { _ = lists.pop(level) }
+  expect not lists.is_buddy_free(level, buddy) and not lists.is_buddy_free(level, block)
+}
+
+test "every pair has a bit of its own, and no entry is spare" {
+  var lists = FreeLists.new(8)
+  for level in 0..=8 {
+    for position in 0..256 by 2 << level {
+      expect not lists.is_buddy_free(level, position)
+      lists.push(level, position)
+    }
+  }
+
+  expect lists.entries.all(entry => entry.next != unused.next and (entry.back & pair_bit) != 0)
 }

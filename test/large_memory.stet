@@ -1,5 +1,5 @@
 // Uses every block size of a 16 GiB memory, whose offsets don't fit in 32 bits. To try another
-// size, pass its number of bits. The largest, 39, needs over 8 GiB for the allocator's tables.
+// size, pass its number of bits. The largest, 39, needs 16 GiB for the allocator's tables.
 
 import buddy { Allocator, Block, smallest_block }
 
