@@ -21,6 +21,7 @@ pub const max_capacity = smallest_block << max_level
 // A pair's bit can't tell if a block comes back twice, or with the wrong size. So a Block can't be
 // copied or changed, and only `allocate` makes one. If it's never given to `free`, it stays in use.
 pub unique type Block { pub readonly offset: Size, pub readonly size: Size }
+  where size >= smallest_block
 
 // It's unique because a copy would hand out the same bytes again.
 pub unique type Allocator {
@@ -29,7 +30,7 @@ pub unique type Allocator {
   // The total size of the free blocks. One request can get at most `largest_free()` of it.
   pub readonly free_bytes: Size,
   lists: FreeLists,
-}
+} where capacity == lists.length() * smallest_block and smallest_block <= capacity <= max_capacity
 
 // The memory's size isn't a power of two from `smallest_block` to `max_capacity`.
 pub data BadCapacity { capacity: Int }
@@ -76,7 +77,10 @@ pub fn Allocator.largest_free(self) -> Size {
 }
 
 // Returns a block of the smallest size that holds `size` bytes.
-pub fn Allocator.allocate(edit self, size: Int) -> Block fails NoRoom {
+//
+// Most calls neither halve nor merge, and are over in a few nanoseconds. So this and `free` are
+// inline, and make their checks in forms that spare the compiler from adding others.
+pub inline fn Allocator.allocate(edit self, size: Int) -> Block fails NoRoom {
   require size >= 0
 
   // Even a request for no bytes needs a block.
@@ -92,23 +96,19 @@ pub fn Allocator.allocate(edit self, size: Int) -> Block fails NoRoom {
   claim never allocates
   claim never frees
 
-  if size > max_capacity { fail @no_room(size) }
-  wanted = level_of(size)
-  found = @lists.lowest_stocked(wanted) else fail @no_room(size)
-  position = @lists.pop(found)
+  if size > @capacity { fail @no_room(size) }
+  wanted = level_of(max(size, smallest_block))
+  position = @lists.pop(wanted) else (@halve_down_to(wanted) else fail @no_room(size))
 
-  // Halve the block until it's the right size, leaving each upper half free.
-  for level in wanted..found { @lists.push(level, position + (1 << level)) }
-
-  @free_bytes -= size_at(wanted)
-  Block { offset: position * smallest_block, size: size_at(wanted) }
+  block = Block { offset: position * smallest_block, size: size_at(wanted) }
+  if @free_bytes < block.size { panic("more is listed than is free") }
+  @free_bytes -= block.size
+  block
 }
 
 // Takes back a block that this allocator handed out, and merges it with its buddy for as long as
 // that's free too.
-pub fn Allocator.free(edit self, take block: Block) {
-  require block.offset + block.size <= @capacity
-
+pub inline fn Allocator.free(edit self, take block: Block) {
   // The room that comes back can be used at once.
   tested claim @largest_free() >= old block.size
   tested claim @free_bytes == old @free_bytes + old block.size
@@ -117,16 +117,41 @@ pub fn Allocator.free(edit self, take block: Block) {
   claim never frees
 
   Block { offset, size } = take block
-  var level = level_of(size), position: Position = offset / smallest_block
+  if offset >= @capacity or @free_bytes + size > @capacity {
+    panic("the block is from another allocator")
+  }
 
-  while @lists.is_buddy_free(level, position) {
+  @free_bytes += size
+  level = level_of(size)
+  position = offset / smallest_block
+  if @lists.is_buddy_free(level, position) {
+    @merge(level, position)
+  } else {
+    @lists.push(level, position)
+  }
+}
+
+// Takes the smallest free block above a level, and halves it down to that level, leaving each upper
+// half free. Returns none if there's no such block.
+fn Allocator.halve_down_to(edit self, wanted: Level) -> Position? {
+  found = try @lists.lowest_stocked(wanted)
+  position = try @lists.pop(found)
+  for level in wanted..found { @lists.push(level, position + (1 << level)) }
+  position
+}
+
+// Merges a block with its free buddy, and so on up, and lists the result. This also takes the whole
+// memory, whose bit means nothing.
+fn Allocator.merge(edit self, first_level: Level, first_position: Position) {
+  var level = first_level, position = first_position
+  while size_at(level) < @capacity {
     @lists.remove_buddy(level, position)
     position &= ~(1 << level)
     level += 1
+    if not @lists.is_buddy_free(level, position) { break }
   }
 
   @lists.push(level, position)
-  @free_bytes += size
 }
 
 fn Allocator.no_room(self, requested: Int) -> NoRoom {
@@ -135,9 +160,9 @@ fn Allocator.no_room(self, requested: Int) -> NoRoom {
 
 // Returns the lowest level whose blocks hold `size` bytes.
 fn level_of(size: Int) -> Level {
-  require size <= max_capacity
+  require smallest_block <= size <= max_capacity
 
-  (max(size, smallest_block) - 1).bit_width() - smallest_block_bits
+  (size - 1).bit_width() - smallest_block_bits
 }
 
 fn size_at(level: Level) -> Size { smallest_block << level }

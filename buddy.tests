@@ -100,6 +100,15 @@ test "one small block merges all the way back up" {
   }
 }
 
+test "the whole memory comes back, whatever was listed before" {
+  var allocator = Allocator.new(each(256, 1024))
+  for size in [allocator.capacity, each(1, allocator.capacity), allocator.capacity] {
+    block = allocator.allocate(size)
+    allocator.free(block)
+    expect allocator.listed_blocks() == [Span { offset: 0, size: allocator.capacity }]
+  }
+}
+
 expect "{NoRoom { requested: 600, largest_free: 512 }}"
   == "no room for 600 bytes: the largest free block has 512"
 
@@ -159,8 +168,8 @@ fn Trial.compare(self) {
   var lists = @allocator.lists
   for span in listed {
     level = level_of(span.size)
-    buddy = (span.offset ^ span.size) % @model.capacity / smallest_block
-    expect lists.is_buddy_free(level, buddy) == (span.size < @model.capacity)
+    buddy = (span.offset ^ span.size) / smallest_block
+    expect span.size == @model.capacity or lists.is_buddy_free(level, buddy)
     _ = lists.pop(level)
   }
 
@@ -180,7 +189,8 @@ fn Allocator.listed_blocks(self) -> List<Span> {
   var lists = @lists, spans = List<Span>()
   while lists.lowest_stocked(0) is some(level) {
     expect spans.size < @capacity / smallest_block  // A broken list might never run out.
-    spans.push(Span { offset: lists.pop(level) * smallest_block, size: size_at(level) })
+    position = lists.pop(level) else panic("a stocked list is empty")
+    spans.push(Span { offset: position * smallest_block, size: size_at(level) })
   }
 
   spans

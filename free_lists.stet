@@ -36,7 +36,12 @@ const unused = Entry { next: u32.max_value(), back: ~pair_bit }
 
 // There are as many entries as there are smallest blocks in the memory.
 pub type FreeLists { entries: List<Entry>, fronts: [Link; max_level + 1] }
-  where entries.size <= 1 << max_level
+  where 1 <= entries.size <= 1 << max_level
+
+// Returns the length of the memory, counted in smallest blocks.
+pub fn FreeLists.length(self) -> Size { @entries.size }
+
+fn FreeLists.top(self) -> Level { (@entries.size - 1).bit_width() }
 
 fn pair_of(level: Level, link: Link) -> Size { Int(link) >> (level + 1) }
 
@@ -47,31 +52,35 @@ pub fn FreeLists.new(top: Level) -> FreeLists {
   FreeLists { entries: List.filled(1 << top, unused), fronts: [end; max_level + 1] }
 }
 
+// Only `end` is out of range. Testing for it this way saves `pop` a check of its index.
+fn FreeLists.is_stocked(self, level: Level) -> Bool {
+  0 <= Int(@fronts[level]) - @entries.size < @entries.size
+}
+
 // Returns the lowest level that has a free block, from `level` up.
 pub fn FreeLists.lowest_stocked(self, level: Level) -> Level? {
-  for candidate in level..=max_level {
-    if @fronts[candidate] != end { return candidate }
+  for candidate in level..=@top() {
+    if @is_stocked(candidate) { return candidate }
   }
 
   none
 }
 
 pub fn FreeLists.highest_stocked(self) -> Level? {
-  for candidate in reverse 0..=max_level {
-    if @fronts[candidate] != end { return candidate }
+  for candidate in reverse 0..=@top() {
+    if @is_stocked(candidate) { return candidate }
   }
 
   none
 }
 
-// Reads the bit of a block that isn't listed itself.
-pub fn FreeLists.is_buddy_free(self, level: Level, position: Position) -> Bool {
-  pair = pair_of(level, @link_to(position))
-  (@entries[pair].back & pair_bit) != 0 and pair != 0
+// Reads the bit of a block that isn't listed itself. For the whole memory, it may say anything.
+pub inline fn FreeLists.is_buddy_free(self, level: Level, position: Position) -> Bool {
+  (@entries[pair_of(level, @link_to(position))].back & pair_bit) != 0
 }
 
 // Puts a block at the front of its level's list, and sets its pair's bit, which has to be clear.
-pub fn FreeLists.push(edit self, level: Level, position: Position) {
+pub inline fn FreeLists.push(edit self, level: Level, position: Position) {
   link = @link_to(position)
   next = @fronts[level]
   @entries[pair_of(level, link)] = Entry { next, back: pair_bit }
@@ -79,9 +88,9 @@ pub fn FreeLists.push(edit self, level: Level, position: Position) {
   @fronts[level] = link
 }
 
-// Takes the block at the front of a level's list, which mustn't be empty, and clears its pair's
-// bit.
-pub fn FreeLists.pop(edit self, level: Level) -> Position {
+// Takes the block at the front of a level's list, if there is one, and clears its pair's bit.
+pub fn FreeLists.pop(edit self, level: Level) -> Position? {
+  if not @is_stocked(level) { return none }
   link = @fronts[level]
   edit entry = @entries[pair_of(level, link)]
   @fronts[level] = entry.next

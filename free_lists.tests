@@ -24,7 +24,7 @@ test "the block that was pushed last is popped first" {
   var lists = FreeLists.new(3)
   for position in [1, 6, 3] { lists.push(0, position) }
   for position in [3, 6, 1] { expect lists.pop(0) == position }
-  expect lists.lowest_stocked(0) is none
+  expect lists.lowest_stocked(0) is none and lists.pop(0) is none
 }
 
 test "a block can leave from the front, the middle or the back" {
@@ -48,11 +48,20 @@ test "a search passes over empty lists" {
   expect lists.lowest_stocked(2) is none and lists.highest_stocked() == 1
 }
 
+// A memory that reaches this level needs a table of 16 GiB, so this borrows a small one's.
 test "the highest level has a list too" {
   var lists = FreeLists.new(0)
   lists.push(max_level, 0)
-  expect lists.lowest_stocked(0) == max_level and lists.highest_stocked() == max_level
-  expect lists.pop(max_level) == 0 and lists.highest_stocked() is none
+  expect listed(lists, max_level) == [0]
+  expect lists.pop(max_level) == 0 and lists.pop(max_level) is none
+}
+
+test "a search reaches the memory's top level" {
+  top = each(0, 1, 8, 18)
+  var lists = FreeLists.new(top)
+  lists.push(top, 0)
+  expect lists.lowest_stocked(0) == top and lists.highest_stocked() == top
+  expect lists.pop(top) == 0 and lists.highest_stocked() is none
 }
 
 test "a block in one list appears in no other" {
@@ -84,7 +93,7 @@ test "every pair has a bit of its own, and no entry is spare" {
   var lists = FreeLists.new(8)
   for level in 0..=8 {
     for position in 0..256 by 2 << level {
-      expect not lists.is_buddy_free(level, position)
+      expect level == 8 or not lists.is_buddy_free(level, position)
       lists.push(level, position)
     }
   }
