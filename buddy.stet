@@ -5,7 +5,7 @@
 
 pub module
 
-import ./free_lists { FreeLists, Level, Position, max_level }
+import ./free_lists { FreeLists, Level, Position, length_at, max_length }
 
 const smallest_block_bits = 8
 
@@ -13,7 +13,7 @@ const smallest_block_bits = 8
 pub const smallest_block = 1 << smallest_block_bits
 
 // The size of the largest memory in bytes, 512 GiB, which is all that 32-bit links can reach.
-pub const max_capacity = smallest_block << max_level
+pub const max_capacity = smallest_block * max_length
 
 // The bytes from `offset` up to `offset + size`, which belong to whoever holds this value. The size
 // is a power of two, and the offset is a multiple of it.
@@ -136,7 +136,7 @@ pub inline fn Allocator.free(edit self, take block: Block) {
 fn Allocator.halve_down_to(edit self, wanted: Level) -> Position? {
   found = try @lists.lowest_stocked(wanted)
   position = try @lists.pop(found)
-  for level in wanted..found { @lists.push(level, position + (1 << level)) }
+  for level in wanted..found { @lists.push(level, position + length_at(level)) }
   position
 }
 
@@ -146,7 +146,7 @@ fn Allocator.merge(edit self, first_level: Level, first_position: Position) {
   var level = first_level, position = first_position
   while size_at(level) < @capacity {
     @lists.remove_buddy(level, position)
-    position &= ~(1 << level)
+    position &= ~length_at(level)
     level += 1
     if not @lists.is_buddy_free(level, position) { break }
   }
@@ -162,7 +162,7 @@ fn Allocator.no_room(self, requested: Int) -> NoRoom {
 fn level_of(size: Int) -> Level {
   require smallest_block <= size <= max_capacity
 
-  (size - 1).bit_width() - smallest_block_bits
+  (size - 1).bit_width() - (smallest_block_bits - 1)
 }
 
-fn size_at(level: Level) -> Size { smallest_block << level }
+fn size_at(level: Level) -> Size { (smallest_block / 2) << level }

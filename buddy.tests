@@ -173,8 +173,8 @@ fn Trial.compare(self) {
     _ = lists.pop(level)
   }
 
-  for level in 0..level_of(@model.capacity) {
-    for position in 0..@model.capacity / smallest_block by 2 << level {
+  for level in 1..level_of(@model.capacity) {
+    for position in 0..@model.capacity / smallest_block by 1 << level {
       expect not lists.is_buddy_free(level, position)
     }
   }
@@ -187,7 +187,7 @@ fn Allocator.twin(self) -> Allocator {
 // Returns what's on the free lists, in the order that requests would take it.
 fn Allocator.listed_blocks(self) -> List<Span> {
   var lists = @lists, spans = List<Span>()
-  while lists.lowest_stocked(0) is some(level) {
+  while lists.lowest_stocked(1) is some(level) {
     expect spans.size < @capacity / smallest_block  // A broken list might never run out.
     position = lists.pop(level) else panic("a stocked list is empty")
     spans.push(Span { offset: position * smallest_block, size: size_at(level) })

@@ -8,13 +8,16 @@
 // 2n + 1 are inside the halves of pair n.
 
 // A link is a u32, which has room for 2^31 positions.
-pub const max_level = 31
+pub const max_length = 1 << 31
 
-// A block at level n is 2^n smallest blocks long.
-pub type Level = Int where 0 <= it <= max_level
+const max_level = 32
+
+// A pair at level n is 2^n smallest blocks long, so the smallest blocks are at level 1. A level is
+// then just the shift that finds a block's pair, which saves a step in every call.
+pub type Level = Int where 1 <= it <= max_level
 
 // Where a block starts, counted in smallest blocks.
-pub type Position = Int where 0 <= it < 1 << max_level
+pub type Position = Int where 0 <= it < max_length
 
 // A block's position plus the length of the memory, so that one shift gives its pair's number.
 type Link = u32
@@ -36,20 +39,23 @@ const unused = Entry { next: u32.max_value(), back: ~pair_bit }
 
 // There are as many entries as there are smallest blocks in the memory.
 pub type FreeLists { entries: List<Entry>, fronts: [Link; max_level + 1] }
-  where 1 <= entries.size <= 1 << max_level
+  where 1 <= entries.size <= max_length
+
+// Returns the length of a level's blocks, counted in smallest blocks.
+pub fn length_at(level: Level) -> Size { 1 << (level - 1) }
 
 // Returns the length of the memory, counted in smallest blocks.
 pub fn FreeLists.length(self) -> Size { @entries.size }
 
-fn FreeLists.top(self) -> Level { (@entries.size - 1).bit_width() }
+fn FreeLists.top(self) -> Level { (@entries.size - 1).bit_width() + 1 }
 
-fn pair_of(level: Level, link: Link) -> Size { Int(link) >> (level + 1) }
+fn pair_of(level: Level, link: Link) -> Size { Int(link) >> level }
 
 fn FreeLists.link_to(self, position: Position) -> Link { u32(@entries.size + position) }
 
 // Returns empty lists for a memory that's one block at the level `top`.
 pub fn FreeLists.new(top: Level) -> FreeLists {
-  FreeLists { entries: List.filled(1 << top, unused), fronts: [end; max_level + 1] }
+  FreeLists { entries: List.filled(length_at(top), unused), fronts: [end; max_level + 1] }
 }
 
 // Only `end` is out of range. Testing for it this way saves `pop` a check of its index.
@@ -67,7 +73,7 @@ pub fn FreeLists.lowest_stocked(self, level: Level) -> Level? {
 }
 
 pub fn FreeLists.highest_stocked(self) -> Level? {
-  for candidate in reverse 0..=@top() {
+  for candidate in reverse 1..=@top() {
     if @is_stocked(candidate) { return candidate }
   }
 

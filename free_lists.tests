@@ -15,74 +15,74 @@ fn listed(lists: FreeLists, level: Level) -> List<Int> {
 }
 
 test "new lists are empty" {
-  lists = FreeLists.new(each(0, 1, 8))
-  expect lists.lowest_stocked(0) is none and lists.highest_stocked() is none
-  for level in 0..=max_level { expect listed(lists, level).is_empty() }
+  lists = FreeLists.new(each(1, 2, 9))
+  expect lists.lowest_stocked(1) is none and lists.highest_stocked() is none
+  for level in 1..=max_level { expect listed(lists, level).is_empty() }
 }
 
 test "the block that was pushed last is popped first" {
-  var lists = FreeLists.new(3)
-  for position in [1, 6, 3] { lists.push(0, position) }
-  for position in [3, 6, 1] { expect lists.pop(0) == position }
-  expect lists.lowest_stocked(0) is none and lists.pop(0) is none
+  var lists = FreeLists.new(4)
+  for position in [1, 6, 3] { lists.push(1, position) }
+  for position in [3, 6, 1] { expect lists.pop(1) == position }
+  expect lists.lowest_stocked(1) is none and lists.pop(1) is none
 }
 
 test "a block can leave from the front, the middle or the back" {
-  var lists = FreeLists.new(4)
-  for position in [8, 4, 0] { lists.push(1, position) }
+  var lists = FreeLists.new(5)
+  for position in [8, 4, 0] { lists.push(2, position) }
   leaving = each(0, 4, 8)
-  lists.remove_buddy(1, leaving + 2)
-  expect listed(lists, 1) == [0, 4, 8].filter(position => position != leaving)
-  expect lists.lowest_stocked(0) == 1
+  lists.remove_buddy(2, leaving + 2)
+  expect listed(lists, 2) == [0, 4, 8].filter(position => position != leaving)
+  expect lists.lowest_stocked(1) == 2
 }
 
 test "a search passes over empty lists" {
-  var lists = FreeLists.new(6)
-  lists.push(1, 2)
-  lists.push(4, 16)
-  expect lists.lowest_stocked(0) == 1 and lists.lowest_stocked(1) == 1
-  expect lists.lowest_stocked(2) == 4 and lists.lowest_stocked(5) is none
-  expect lists.highest_stocked() == 4
+  var lists = FreeLists.new(7)
+  lists.push(2, 2)
+  lists.push(5, 16)
+  expect lists.lowest_stocked(1) == 2 and lists.lowest_stocked(2) == 2
+  expect lists.lowest_stocked(3) == 5 and lists.lowest_stocked(6) is none
+  expect lists.highest_stocked() == 5
 
-  lists.remove_buddy(4, 0)
-  expect lists.lowest_stocked(2) is none and lists.highest_stocked() == 1
+  lists.remove_buddy(5, 0)
+  expect lists.lowest_stocked(3) is none and lists.highest_stocked() == 2
 }
 
 // A memory that reaches this level needs a table of 16 GiB, so this borrows a small one's.
 test "the highest level has a list too" {
-  var lists = FreeLists.new(0)
+  var lists = FreeLists.new(1)
   lists.push(max_level, 0)
   expect listed(lists, max_level) == [0]
   expect lists.pop(max_level) == 0 and lists.pop(max_level) is none
 }
 
 test "a search reaches the memory's top level" {
-  top = each(0, 1, 8, 18)
+  top = each(1, 2, 9, 19)
   var lists = FreeLists.new(top)
   lists.push(top, 0)
-  expect lists.lowest_stocked(0) == top and lists.highest_stocked() == top
+  expect lists.lowest_stocked(1) == top and lists.highest_stocked() == top
   expect lists.pop(top) == 0 and lists.highest_stocked() is none
 }
 
 test "a block in one list appears in no other" {
-  var lists = FreeLists.new(1)
-  lists.push(0, each(0, 1))
-  for level in 1..=max_level { expect listed(lists, level).is_empty() }
+  var lists = FreeLists.new(2)
+  lists.push(1, each(0, 1))
+  for level in 2..=max_level { expect listed(lists, level).is_empty() }
 }
 
 test "a block that came to the front leaves without following its old link back" {
-  var lists = FreeLists.new(4)
-  for position in [8, 4, 0] { lists.push(1, position) }
-  expect lists.pop(1) == 0
-  lists.remove_buddy(1, 6)
-  lists.push(1, 2)
-  expect listed(lists, 1) == [2, 8]
+  var lists = FreeLists.new(5)
+  for position in [8, 4, 0] { lists.push(2, position) }
+  expect lists.pop(2) == 0
+  lists.remove_buddy(2, 6)
+  lists.push(2, 2)
+  expect listed(lists, 2) == [2, 8]
 }
 
 test "two buddies flip the same bit" {
-  var lists = FreeLists.new(8)
-  level = each(0..8)
-  (block, buddy) = each((0, 1 << level), (1 << level, 0))
+  var lists = FreeLists.new(9)
+  level = each(1..9)
+  (block, buddy) = each((0, length_at(level)), (length_at(level), 0))
   lists.push(level, block)
   expect lists.is_buddy_free(level, buddy)
   if each(true, false) { lists.remove_buddy(level, buddy) } else { _ = lists.pop(level) }
@@ -90,10 +90,10 @@ test "two buddies flip the same bit" {
 }
 
 test "every pair has a bit of its own, and no entry is spare" {
-  var lists = FreeLists.new(8)
-  for level in 0..=8 {
-    for position in 0..256 by 2 << level {
-      expect level == 8 or not lists.is_buddy_free(level, position)
+  var lists = FreeLists.new(9)
+  for level in 1..=9 {
+    for position in 0..256 by 1 << level {
+      expect level == 9 or not lists.is_buddy_free(level, position)
       lists.push(level, position)
     }
   }
