@@ -132,11 +132,11 @@ pub inline fn Allocator.free(edit self, take block: Block) {
 }
 
 // Takes the smallest free block above a level, and halves it down to that level, leaving each upper
-// half free. Returns none if there's no such block.
+// half free. Returns none if there's no such block. The level's own list has to be empty.
 fn Allocator.halve_down_to(edit self, wanted: Level) -> Position? {
-  found = try @lists.lowest_stocked(wanted)
+  found = try @lists.lowest_stocked_above(wanted)
   position = try @lists.pop(found)
-  for level in wanted..found { @lists.push(level, position + length_at(level)) }
+  for level in wanted..found { @lists.push_first(level, position + length_at(level)) }
   position
 }
 

@@ -187,10 +187,11 @@ fn Allocator.twin(self) -> Allocator {
 // Returns what's on the free lists, in the order that requests would take it.
 fn Allocator.listed_blocks(self) -> List<Span> {
   var lists = @lists, spans = List<Span>()
-  while lists.lowest_stocked(1) is some(level) {
-    expect spans.size < @capacity / smallest_block  // A broken list might never run out.
-    position = lists.pop(level) else panic("a stocked list is empty")
-    spans.push(Span { offset: position * smallest_block, size: size_at(level) })
+  for level in 1..=level_of(max_capacity) {
+    while lists.pop(level) is some(position) {
+      expect spans.size < @capacity / smallest_block  // A broken list might never run out.
+      spans.push(Span { offset: position * smallest_block, size: size_at(level) })
+    }
   }
 
   spans

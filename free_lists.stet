@@ -63,9 +63,9 @@ fn FreeLists.is_stocked(self, level: Level) -> Bool {
   0 <= Int(@fronts[level]) - @entries.size < @entries.size
 }
 
-// Returns the lowest level that has a free block, from `level` up.
-pub fn FreeLists.lowest_stocked(self, level: Level) -> Level? {
-  for candidate in level..=@top() {
+// Returns the lowest level above `level` that has a free block.
+pub fn FreeLists.lowest_stocked_above(self, level: Level) -> Level? {
+  for candidate in level + 1..=@top() {
     if @is_stocked(candidate) { return candidate }
   }
 
@@ -91,6 +91,13 @@ pub inline fn FreeLists.push(edit self, level: Level, position: Position) {
   next = @fronts[level]
   @entries[pair_of(level, link)] = Entry { next, back: pair_bit }
   @entries[pair_of(level, next)].back = link | pair_bit
+  @fronts[level] = link
+}
+
+// Does what `push` does, for a list that's known to be empty.
+pub fn FreeLists.push_first(edit self, level: Level, position: Position) {
+  link = @link_to(position)
+  @entries[pair_of(level, link)] = Entry { next: end, back: pair_bit }
   @fronts[level] = link
 }
 

@@ -16,7 +16,7 @@ fn listed(lists: FreeLists, level: Level) -> List<Int> {
 
 test "new lists are empty" {
   lists = FreeLists.new(each(1, 2, 9))
-  expect lists.lowest_stocked(1) is none and lists.highest_stocked() is none
+  expect lists.lowest_stocked_above(1) is none and lists.highest_stocked() is none
   for level in 1..=max_level { expect listed(lists, level).is_empty() }
 }
 
@@ -24,7 +24,14 @@ test "the block that was pushed last is popped first" {
   var lists = FreeLists.new(4)
   for position in [1, 6, 3] { lists.push(1, position) }
   for position in [3, 6, 1] { expect lists.pop(1) == position }
-  expect lists.lowest_stocked(1) is none and lists.pop(1) is none
+  expect lists.highest_stocked() is none and lists.pop(1) is none
+}
+
+test "a list's first block can be pushed either way" {
+  var lists = FreeLists.new(5)
+  lists.push_first(2, 6)
+  lists.push(2, 8)
+  expect listed(lists, 2) == [8, 6] and lists.is_buddy_free(2, 4)
 }
 
 test "a block can leave from the front, the middle or the back" {
@@ -33,19 +40,19 @@ test "a block can leave from the front, the middle or the back" {
   leaving = each(0, 4, 8)
   lists.remove_buddy(2, leaving + 2)
   expect listed(lists, 2) == [0, 4, 8].filter(position => position != leaving)
-  expect lists.lowest_stocked(1) == 2
+  expect lists.lowest_stocked_above(1) == 2
 }
 
 test "a search passes over empty lists" {
   var lists = FreeLists.new(7)
   lists.push(2, 2)
   lists.push(5, 16)
-  expect lists.lowest_stocked(1) == 2 and lists.lowest_stocked(2) == 2
-  expect lists.lowest_stocked(3) == 5 and lists.lowest_stocked(6) is none
+  expect lists.lowest_stocked_above(1) == 2 and lists.lowest_stocked_above(2) == 5
+  expect lists.lowest_stocked_above(4) == 5 and lists.lowest_stocked_above(5) is none
   expect lists.highest_stocked() == 5
 
   lists.remove_buddy(5, 0)
-  expect lists.lowest_stocked(3) is none and lists.highest_stocked() == 2
+  expect lists.lowest_stocked_above(2) is none and lists.highest_stocked() == 2
 }
 
 // A memory that reaches this level needs a table of 16 GiB, so this borrows a small one's.
@@ -60,7 +67,8 @@ test "a search reaches the memory's top level" {
   top = each(1, 2, 9, 19)
   var lists = FreeLists.new(top)
   lists.push(top, 0)
-  expect lists.lowest_stocked(1) == top and lists.highest_stocked() == top
+  expect lists.highest_stocked() == top
+  expect lists.lowest_stocked_above(1) == if top > 1 { top } else { none }
   expect lists.pop(top) == 0 and lists.highest_stocked() is none
 }
 
