@@ -31,6 +31,7 @@ pub unique type Allocator {
   pub readonly free_bytes: Size,
   lists: FreeLists,
 } where capacity == lists.length() * smallest_block and smallest_block <= capacity <= max_capacity
+  claim @capacity == size_at(@lists.top())
 
 // The memory's size isn't a power of two from `smallest_block` to `max_capacity`.
 pub data BadCapacity { capacity: Int }
@@ -54,8 +55,8 @@ NoRoom is Shown {
 // Returns an allocator for a memory of `capacity` bytes, all of them free. This is the only call
 // that uses the heap, so make it before the music starts.
 pub fn Allocator.new(capacity: Int) -> Allocator fails BadCapacity {
-  tested claim succeeds == (256 <= capacity <= 1 << 39 and capacity.is_power_of_two())
-  tested claim if succeeds {
+  claim succeeds == (256 <= capacity <= 1 << 39 and capacity.is_power_of_two())
+  claim if succeeds {
     result.capacity == capacity
       and result.free_bytes == capacity
       and result.largest_free() == capacity
@@ -84,14 +85,14 @@ pub inline fn Allocator.allocate(edit self, size: Int) -> Block fails NoRoom {
   require size >= 0
 
   // Even a request for no bytes needs a block.
-  tested claim fails == ((old self).largest_free() < max(size, 1))
-  tested claim if fails { identical(self, old self) }
-  tested claim if succeeds {
+  claim fails == ((old self).largest_free() < max(size, 1))
+  claim if fails { identical(self, old self) }
+  claim if succeeds {
     result.size >= max(size, 256) and result.size.is_power_of_two()
   }
 
-  tested claim if succeeds { result.size == 256 or result.size < 2 * size }
-  tested claim if succeeds { @free_bytes == old @free_bytes - result.size }
+  claim if succeeds { result.size == 256 or result.size < 2 * size }
+  claim if succeeds { @free_bytes == old @free_bytes - result.size }
   claim terminates
   claim never allocates
   claim never frees
@@ -110,8 +111,8 @@ pub inline fn Allocator.allocate(edit self, size: Int) -> Block fails NoRoom {
 // that's free too.
 pub inline fn Allocator.free(edit self, take block: Block) {
   // The room that comes back can be used at once.
-  tested claim @largest_free() >= old block.size
-  tested claim @free_bytes == old @free_bytes + old block.size
+  claim @largest_free() >= old block.size
+  claim @free_bytes == old @free_bytes + old block.size
   claim terminates
   claim never allocates
   claim never frees
@@ -132,8 +133,12 @@ pub inline fn Allocator.free(edit self, take block: Block) {
 }
 
 // Takes the smallest free block above a level, and halves it down to that level, leaving each upper
-// half free. Returns none if there's no such block. The level's own list has to be empty.
+// half free. Returns none if there's no such block.
 fn Allocator.halve_down_to(edit self, wanted: Level) -> Position? {
+  proved require not @lists.is_stocked(wanted)
+  claim (result is none) == ((old @lists).lowest_stocked_above(wanted) is none)
+  claim if result is none { identical(self, old self) }
+
   found = try @lists.lowest_stocked_above(wanted)
   position = try @lists.pop(found)
   for level in wanted..found { @lists.push_first(level, position + length_at(level)) }
@@ -143,8 +148,13 @@ fn Allocator.halve_down_to(edit self, wanted: Level) -> Position? {
 // Merges a block with its free buddy, and so on up, and lists the result. This also takes the whole
 // memory, whose bit means nothing.
 fn Allocator.merge(edit self, first_level: Level, first_position: Position) {
+  proved require first_level <= @lists.top() and first_position < @lists.length()
+  claim @lists.highest_stocked() is some(highest) and highest >= first_level
+
   var level = first_level, position = first_position
   while size_at(level) < @capacity {
+    invariant first_level <= level <= @lists.top() and position < @lists.length()
+
     @lists.remove_buddy(level, position)
     position &= ~length_at(level)
     level += 1
@@ -161,6 +171,7 @@ fn Allocator.no_room(self, requested: Int) -> NoRoom {
 // Returns the lowest level whose blocks hold `size` bytes.
 fn level_of(size: Int) -> Level {
   require smallest_block <= size <= max_capacity
+  claim every level: Level { (size_at(level) >= size) == (level >= result) }
 
   (size - 1).bit_width() - (smallest_block_bits - 1)
 }

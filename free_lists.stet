@@ -47,7 +47,8 @@ pub fn length_at(level: Level) -> Size { 1 << (level - 1) }
 // Returns the length of the memory, counted in smallest blocks.
 pub fn FreeLists.length(self) -> Size { @entries.size }
 
-fn FreeLists.top(self) -> Level { (@entries.size - 1).bit_width() + 1 }
+// Returns the level at which the whole memory is one block.
+pub fn FreeLists.top(self) -> Level { (@entries.size - 1).bit_width() + 1 }
 
 fn pair_of(level: Level, link: Link) -> Size { Int(link) >> level }
 
@@ -59,12 +60,17 @@ pub fn FreeLists.new(top: Level) -> FreeLists {
 }
 
 // Only `end` is out of range. Testing for it this way saves `pop` a check of its index.
-fn FreeLists.is_stocked(self, level: Level) -> Bool {
+pub fn FreeLists.is_stocked(self, level: Level) -> Bool {
   0 <= Int(@fronts[level]) - @entries.size < @entries.size
 }
 
 // Returns the lowest level above `level` that has a free block.
 pub fn FreeLists.lowest_stocked_above(self, level: Level) -> Level? {
+  claim if result is some(found) { level < found <= @top() and @is_stocked(found) }
+  claim if result is none {
+    every other in level + 1..=@top() { not @is_stocked(other) }
+  }
+
   for candidate in level + 1..=@top() {
     if @is_stocked(candidate) { return candidate }
   }
@@ -73,6 +79,9 @@ pub fn FreeLists.lowest_stocked_above(self, level: Level) -> Level? {
 }
 
 pub fn FreeLists.highest_stocked(self) -> Level? {
+  claim if result is some(found) { found <= @top() and @is_stocked(found) }
+  claim every other in (result else 0) + 1..=@top() { not @is_stocked(other) }
+
   for candidate in reverse 1..=@top() {
     if @is_stocked(candidate) { return candidate }
   }
