@@ -1,0 +1,27 @@
+// A block from another allocator has to panic if it's out of range.
+
+import buddy { Allocator }
+import tasks
+
+// Takes one or two blocks from a large memory, and frees the last into a full one of 1 KiB.
+fn free_stranger(first_size: Int, second_size: Int) -> Int {
+  var large = Allocator.new(1 << 20), small = Allocator.new(1024)
+  _ = small.allocate(1024)
+  if first_size > 0 { _ = large.allocate(first_size) }
+  small.free(large.allocate(second_size))
+  small.free_bytes
+}
+
+fn panics(first_size: Int, second_size: Int) -> Bool {
+  _ = tasks.isolated(() => free_stranger(first_size, second_size)) catch tasks.StopReport(_) {
+    return true
+  }
+
+  false
+}
+
+fn main() {
+  if not panics(1024, 1024) { panic("a block that starts past the end was taken") }
+  if not panics(0, 2048) { panic("a block that's larger than the memory was taken") }
+  if panics(512, 512) { panic("a block that's in range was refused") }
+}
