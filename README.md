@@ -36,17 +36,17 @@ A `Block` can't be copied, changed or made up, so returning one twice or with th
 demo/main.stet is a small keyboard that swaps sounds while a loop plays. To run it: `stet build demo/main.stet -o tmp/demo && tmp/demo`.
 
 ## How it works
-- **A free list for each size** (free_lists.stet), linked both ways. One word says which lists have blocks, so finding a block takes no search.
-- **One bit for each pair of buddies** (pair_bits.stet), flipped as either half is taken or returned. If a return clears it, both halves are free and they merge.
-- **The links are in a table of their own,** and not in the free blocks, so the sound memory can be on another chip. The links and bits take about 1.6% of the memory's size: 1 MiB and 32 KiB for 64 MiB. `Allocator.new` sets up both.
+- **A free list for each size** (free_lists.stet), linked both ways, so a block can leave from the middle when its buddy comes back.
+- **One bit for each pair of buddies,** flipped as either half is taken or returned. If a block comes back and finds it set, both halves are free and they merge.
+- **The links and bits are in a table of their own,** and not in the free blocks, so the sound memory can be on another chip. It has 8 bytes for each pair, which is 1/32 of the memory's size: 2 MiB for 64 MiB. `Allocator.new` sets it up. A table of half that size is possible, but calls took about 20% longer with one.
 
-`allocate` and `free` each have one loop, which does a fixed amount of work at each level that it passes. These times are for 64 MiB, which has 19 levels, on one core of a server. To get yours: `stet build bench/main.stet -o tmp/bench && tmp/bench`.
+Most calls neither halve nor merge, and those run no loop. The rest, and `largest_free()`, do a fixed amount of work at each level that they pass. These times are for 64 MiB, which has 19 levels, on one core of a server. To get yours: `stet build bench/main.stet -o tmp/bench && tmp/bench`.
 
 | Load | Calls | Total | Mean for a call |
 |-|-:|-:|-:|
-| A made-up performance of 100 songs, in nearly full memory | 10 million | 0.09 s | 9 ns |
-| Filling it with the smallest blocks, and dropping them at random | 10 million | 0.24 s | 23 ns |
-| Halving or merging at every level, in every call | 10 million | 0.7 s | 69 ns |
+| A made-up performance of 4,700 songs, in nearly full memory | 504 million | 2.3 s | 4.5 ns |
+| Filling it with the smallest blocks, and dropping them at random | 10 million | 0.16 s | 15 ns |
+| Halving or merging at every level, in every call | 10 million | 0.5 s | 50 ns |
 
 ## What's proved
 These hold for every call that doesn't panic.
@@ -60,6 +60,6 @@ These hold for every call that doesn't panic.
 ## What's only tested
 - Live blocks never overlap, stay inside the memory, and start at a multiple of their size.
 - Free buddies always merge, so the memory is one block again once everything is dropped.
-- No proper use panics. Indexes and ranges in the tables are checked at run time.
+- No proper use panics. Indexes and ranges in the table are checked at run time.
 
-The tests compare the lists and bits with a plain model (model.tests) after every call, on generated runs and in every reachable state of a memory of eight smallest blocks. test/full_performance.stet checks each load, drop and refusal of the whole performance against a map of which sound is where. The cost of a call is measured, and not proved.
+The tests compare the lists and bits with a model (model.tests) after every call, on generated runs and in every reachable state of a memory of eight smallest blocks. There, and through a whole song, each answer also has to be exactly that of a plain allocator (plain.tests). test/full_performance.stet checks each load, drop and refusal of 100 songs against a map of which sound is where. The cost of a call is measured, and not proved.

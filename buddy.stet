@@ -1,6 +1,6 @@
 // A binary buddy allocator for a sampling keyboard's fixed sound memory.
 //
-// It hands out offsets, and never sees the memory itself. Its records are in tables of its own, so
+// It hands out offsets, and never sees the memory itself. Its records are in a table of its own, so
 // it can't disturb a sound, and a write past the end of a sound can't disturb it.
 
 pub module
