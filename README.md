@@ -55,11 +55,11 @@ These hold for every call that doesn't panic.
 - A refusal changes nothing.
 - A block's size is the smallest power of two, from 256 up, that holds the request.
 - `free_bytes` falls and rises by exactly each block's size, and after a `free`, `largest_free()` is at least that size.
-- `allocate` and `free` always end. The compiler also checks that neither uses the heap.
+- `allocate` and `free` take at most two steps for each size level, and `largest_free()` one. A step is about one pass of a loop. The compiler also checks that neither uses the heap.
 
 ## What's only tested
 - Live blocks never overlap, stay inside the memory, and start at a multiple of their size.
 - Free buddies always merge, so the memory is one block again once everything is dropped.
 - No proper use panics. Indexes and ranges in the table are checked at run time.
 
-The tests compare the lists and bits with a model (model.tests) after every call, on generated runs and in every reachable state of a memory of eight smallest blocks. There, and through a whole song, each answer also has to be exactly that of a plain allocator (plain.tests). test/full_performance.stet checks each load, drop and refusal of 100 songs against a map of which sound is where. The cost of a call is measured, and not proved.
+The tests compare the lists and bits with a model (model.tests) after every call, on generated runs and in every reachable state of a memory of eight smallest blocks. There, and through a whole song, each answer also has to be exactly that of a plain allocator (plain.tests). test/full_performance.stet checks each load, drop and refusal of 100 songs against a map of which sound is where. Times are measured, and not proved.

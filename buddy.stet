@@ -5,6 +5,8 @@
 
 pub module
 
+import cost
+
 import ./free_lists { FreeLists, Level, Position, length_at, max_length }
 
 const smallest_block_bits = 8
@@ -32,6 +34,9 @@ pub unique type Allocator {
   lists: FreeLists,
 } where capacity == lists.length() * smallest_block and smallest_block <= capacity <= max_capacity
   claim @capacity == size_at(@lists.top())
+
+// The number of block sizes in a memory, from 256 bytes up to all of it.
+spec fn level_count(capacity: Size) -> Int { (capacity / 256).bit_width() }
 
 // The memory's size isn't a power of two from `smallest_block` to `max_capacity`.
 pub data BadCapacity { capacity: Int }
@@ -74,6 +79,8 @@ pub fn Allocator.new(capacity: Int) -> Allocator fails BadCapacity {
 
 // Returns the size of the largest free block, or 0 if the memory is full.
 pub fn Allocator.largest_free(self) -> Size {
+  claim cost.steps() <= level_count(@capacity)
+
   if @lists.highest_stocked() is some(level) { size_at(level) } else { 0 }
 }
 
@@ -93,6 +100,7 @@ pub inline fn Allocator.allocate(edit self, size: Int) -> Block fails NoRoom {
 
   claim if succeeds { result.size == 256 or result.size < 2 * size }
   claim if succeeds { @free_bytes == old @free_bytes - result.size }
+  claim cost.steps() <= 2 * level_count(old @capacity)
   claim terminates
   claim never allocates
   claim never frees
@@ -113,6 +121,7 @@ pub inline fn Allocator.free(edit self, take block: Block) {
   // The room that comes back can be used at once.
   claim @largest_free() >= old block.size
   claim @free_bytes == old @free_bytes + old block.size
+  claim cost.steps() <= 2 * level_count(old @capacity)
   claim terminates
   claim never allocates
   claim never frees
