@@ -1,4 +1,5 @@
 import random
+import ./free_lists { largest_lists }
 import ./model { Model, Span }
 import ./plain { PlainAllocator }
 
@@ -248,4 +249,40 @@ test "every call agrees with the model, in every state of a memory of eight smal
 
   // A block is live, or else it's any layout of each half. From 2, that gives 5, 26 and then 677.
   expect layouts.size == 677
+}
+
+test "the largest memory gives the same blocks as the plain allocator" (seed: u32) {
+  var lists = largest_lists(), plain = PlainAllocator.new(max_capacity), rng = random.new(seed)
+  lists.push(lists.top(), 0)
+  var allocator = Allocator { capacity: max_capacity, free_bytes: max_capacity, lists }
+
+  // Each block is half of what's left, so the last one has the highest link that there is.
+  var blocks = List<Block>()
+  while allocator.free_bytes > 0 {
+    size = max(allocator.free_bytes / 2, smallest_block)
+    blocks.push(allocator.allocate(size))
+    _ = plain.allocate(size)
+  }
+
+  expect blocks[blocks.size - 1].offset == max_capacity - smallest_block
+
+  for _ in 0..200 {
+    if rng.chance(0.5) {
+      size = 1 << rng.below(40)
+      block = allocator.allocate(size) catch _ {
+        expect plain.allocate(size) is none
+        continue
+      }
+
+      expect plain.allocate(size) == Span { offset: block.offset, size: block.size }
+      blocks.push(block)
+    } else if blocks.size > 0 {
+      block = blocks.swap_remove(rng.below(blocks.size))
+      plain.free(Span { offset: block.offset, size: block.size })
+      allocator.free(block)
+    }
+  }
+
+  for block in take blocks { allocator.free(block) }
+  expect allocator.allocate(max_capacity).offset == 0
 }

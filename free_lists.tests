@@ -108,3 +108,21 @@ test "every pair has a bit of its own, and no entry is spare" {
 
   expect lists.entries.all(entry => entry.next != unused.next and (entry.back & pair_bit) != 0)
 }
+
+// At level 1, the last block's link has all 32 bits set.
+test "the largest memory's last block can be anywhere in a list, and so can the one that leaves" {
+  var lists = largest_lists()
+  level = each(1, 2, 16, 29)
+  (middle, last) = (max_length / 2, max_length - length_at(level))
+  order = each([last, middle, 0], [0, last, middle], [middle, 0, last])
+  lists.push_first(level, order[2])
+  for position in [order[1], order[0]] { lists.push(level, position) }
+  expect listed(lists, level) == order
+
+  leaving = each(0, middle, last)
+  lists.remove_buddy(level, leaving ^ length_at(level))
+  rest = order.filter(position => position != leaving)
+  expect listed(lists, level) == rest
+  for position in rest { expect lists.pop(level) == position }
+  expect lists.highest_stocked() is none
+}
