@@ -107,7 +107,7 @@ pub inline fn Allocator.allocate(edit self, size: Int) -> Block fails NoRoom {
 
   if size > @capacity { fail @no_room(size) }
   wanted = level_of(max(size, smallest_block))
-  position = @lists.pop(wanted) else (@halve_down_to(wanted) else fail @no_room(size))
+  position = @lists.pop(wanted) else (halve_down_to(edit @lists, wanted) else fail @no_room(size))
 
   block = Block { offset: position * smallest_block, size: size_at(wanted) }
   if @free_bytes < block.size { panic("more is listed than is free") }
@@ -135,7 +135,7 @@ pub inline fn Allocator.free(edit self, take block: Block) {
   level = level_of(size)
   position = offset / smallest_block
   if @lists.is_buddy_free(level, position) {
-    @merge(level, position)
+    merge(edit @lists, level, position)
   } else {
     @lists.push(level, position)
   }
@@ -143,34 +143,34 @@ pub inline fn Allocator.free(edit self, take block: Block) {
 
 // Takes the smallest free block above a level, and halves it down to that level, leaving each upper
 // half free. Returns none if there's no such block.
-fn Allocator.halve_down_to(edit self, wanted: Level) -> Position? {
-  proved require not @lists.is_stocked(wanted)
-  claim (result is none) == ((old @lists).lowest_stocked_above(wanted) is none)
-  claim if result is none { identical(self, old self) }
+fn halve_down_to(edit lists: FreeLists, wanted: Level) -> Position? {
+  proved require not lists.is_stocked(wanted)
+  claim (result is none) == ((old lists).lowest_stocked_above(wanted) is none)
+  claim if result is none { identical(lists, old lists) }
 
-  found = try @lists.lowest_stocked_above(wanted)
-  position = try @lists.pop(found)
-  for level in wanted..found { @lists.push_first(level, position + length_at(level)) }
+  found = try lists.lowest_stocked_above(wanted)
+  position = try lists.pop(found)
+  for level in wanted..found { lists.push_first(level, position + length_at(level)) }
   position
 }
 
 // Merges a block with its free buddy, and so on up, and lists the result. This also takes the whole
 // memory, whose bit means nothing.
-fn Allocator.merge(edit self, first_level: Level, first_position: Position) {
-  proved require first_level <= @lists.top() and first_position < @lists.length()
-  claim @lists.highest_stocked() is some(highest) and highest >= first_level
+fn merge(edit lists: FreeLists, first_level: Level, first_position: Position) {
+  proved require first_level <= lists.top() and first_position < lists.length()
+  claim lists.highest_stocked() is some(highest) and highest >= first_level
 
   var level = first_level, position = first_position
-  while size_at(level) < @capacity {
-    invariant first_level <= level <= @lists.top() and position < @lists.length()
+  while length_at(level) < lists.length() {
+    invariant first_level <= level <= lists.top() and position < lists.length()
 
-    @lists.remove_buddy(level, position)
+    lists.remove_buddy(level, position)
     position &= ~length_at(level)
     level += 1
-    if not @lists.is_buddy_free(level, position) { break }
+    if not lists.is_buddy_free(level, position) { break }
   }
 
-  @lists.push(level, position)
+  lists.push(level, position)
 }
 
 fn Allocator.no_room(self, requested: Int) -> NoRoom {
