@@ -7,7 +7,12 @@ pub module
 
 import cost
 
-import ./free_lists { FreeLists, Level, Position, length_at, max_length }
+import ./free_lists {
+  FreeLists, Level, Position, buddy_of, family_are_blocks, halves_are_blocks, is_block, length_at,
+  max_length, parent_of, whole_is_unlisted,
+}
+
+part proofs/units
 
 const smallest_block_bits = 8
 
@@ -24,6 +29,7 @@ pub const max_capacity = smallest_block * max_length
 // copied or changed, and only `allocate` makes one. If it's never given to `free`, it stays in use.
 pub unique type Block { pub readonly offset: Size, pub readonly size: Size }
   where size >= smallest_block
+  claim @size.is_power_of_two() and @offset % @size == 0
 
 // It's unique because a copy would hand out the same bytes again.
 pub unique type Allocator {
@@ -34,6 +40,7 @@ pub unique type Allocator {
   lists: FreeLists,
 } where capacity == lists.length() * smallest_block and smallest_block <= capacity <= max_capacity
   claim @capacity == size_at(@lists.top())
+  claim @free_bytes == @lists.total() * smallest_block and @free_bytes <= @capacity
 
 // The number of block sizes in a memory, from 256 bytes up to all of it.
 spec fn level_count(capacity: Size) -> Int { (capacity / 256).bit_width() }
@@ -109,6 +116,7 @@ pub inline fn Allocator.allocate(edit self, size: Int) -> Block fails NoRoom {
   wanted = level_of(max(size, smallest_block))
   position = @lists.pop(wanted) else (halve_down_to(edit @lists, wanted) else fail @no_room(size))
 
+  proof block_in_bytes(@lists.top(), wanted, position)
   block = Block { offset: position * smallest_block, size: size_at(wanted) }
   if @free_bytes < block.size { panic("more is listed than is free") }
   @free_bytes -= block.size
@@ -131,12 +139,14 @@ pub inline fn Allocator.free(edit self, take block: Block) {
     panic("the block is from another allocator")
   }
 
+  proof block_in_levels(@lists.top(), offset, size)
   @free_bytes += size
   level = level_of(size)
   position = offset / smallest_block
   if @lists.is_buddy_free(level, position) {
     merge(edit @lists, level, position)
   } else {
+    proof whole_is_unlisted(@lists, level, position)
     @lists.push(level, position)
   }
 }
@@ -147,29 +157,58 @@ fn halve_down_to(edit lists: FreeLists, wanted: Level) -> Position? {
   proved require not lists.is_stocked(wanted)
   claim (result is none) == ((old lists).lowest_stocked_above(wanted) is none)
   claim if result is none { identical(lists, old lists) }
+  claim if result is some(position) {
+    is_block(lists.top(), wanted, position)
+      and lists.total() == (old lists).total() - length_at(wanted)
+  }
+
+  claim never panics
 
   found = try lists.lowest_stocked_above(wanted)
   position = try lists.pop(found)
-  for level in wanted..found { lists.push_first(level, position + length_at(level)) }
+  for level in wanted..found {
+    invariant lists.length() == (old lists).length()
+    invariant lists.total()
+      == (old lists).total() - length_at(found) + length_at(level) - length_at(wanted)
+    invariant every other: Level {
+      every at: Position {
+        if level <= other < found { not lists.has(other, at) }
+      }
+    }
+
+    proof halves_are_blocks(lists.top(), found, position, level)
+    lists.push_first(level, position + length_at(level))
+  }
+
+  proof halves_are_blocks(lists.top(), found, position, wanted)
   position
 }
 
 // Merges a block with its free buddy, and so on up, and lists the result. This also takes the whole
 // memory, whose bit means nothing.
 fn merge(edit lists: FreeLists, first_level: Level, first_position: Position) {
-  proved require first_level <= lists.top() and first_position < lists.length()
+  proved require is_block(lists.top(), first_level, first_position)
+  proved require first_level == lists.top() or lists.has_pair(first_level, first_position)
+  proved require lists.total() + length_at(first_level) <= lists.length()
+  claim lists.total() == (old lists).total() + length_at(first_level)
+  claim never panics
   claim lists.highest_stocked() is some(highest) and highest >= first_level
 
   var level = first_level, position = first_position
   while length_at(level) < lists.length() {
-    invariant first_level <= level <= lists.top() and position < lists.length()
+    invariant first_level <= level and is_block(lists.top(), level, position)
+    invariant lists.length() == (old lists).length()
+    invariant level == lists.top() or lists.has_pair(level, position)
+    invariant lists.total() + length_at(level) == (old lists).total() + length_at(first_level)
 
+    proof family_are_blocks(lists.top(), level, position)
     lists.remove_buddy(level, position)
     position &= ~length_at(level)
     level += 1
     if not lists.is_buddy_free(level, position) { break }
   }
 
+  proof whole_is_unlisted(lists, level, position)
   lists.push(level, position)
 }
 

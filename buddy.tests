@@ -1,5 +1,5 @@
 import random
-import ./free_lists { largest_lists }
+import ./free_lists { has_same_table, largest_lists }
 import ./model { Model, Span }
 import ./plain { PlainAllocator }
 
@@ -134,7 +134,7 @@ fn Trial.load(edit self, size: Int) {
   block = @allocator.allocate(size) catch refusal {
     expect answers.is_empty() and plain_answer is none
     expect refusal == NoRoom { requested: size, largest_free: before.largest_free() }
-    expect @allocator.lists == before.lists
+    expect has_same_table(@allocator.lists, before.lists)
     @compare()
     return
   }

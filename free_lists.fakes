@@ -6,3 +6,8 @@ pub fn largest_lists() -> FreeLists {
     fronts: [end; max_level + 1],
   }
 }
+
+// `==` can't be used on a record that has a field for proofs.
+pub fn has_same_table(a: FreeLists, b: FreeLists) -> Bool {
+  a.entries == b.entries and a.fronts == b.fronts
+}

@@ -1,0 +1,68 @@
+// Facts about how the table is numbered.
+
+part of free_lists
+
+// The memory that's one block at the level `top` has a block of this level at this position.
+pub spec fn is_block(top: Level, level: Level, position: Int) -> Bool {
+  opaque
+  level <= top and 0 <= position < length_at(top) and position & (length_at(level) - 1) == 0
+}
+
+pub spec fn buddy_of(level: Level, position: Position) -> Int {
+  opaque
+  position ^ length_at(level)
+}
+
+spec fn link_at(top: Level, position: Position) -> Link { u32(length_at(top) + position) }
+
+spec fn pair_at(top: Level, level: Level, position: Position) -> Size {
+  opaque
+  (length_at(top) + position) >> level
+}
+
+spec fn level_of_pair(top: Level, pair: Size) -> Int {
+  opaque
+  top - pair.bit_width()
+}
+
+// A block's link leads to an entry of the table, which serves no other level.
+proof fn pair_is_in_table(top: Level, level: Level, position: Position) {
+  about is_block(top, level, position)
+
+  require is_block(top, level, position)
+
+  spec pair = pair_at(top, level, position)
+  claim level <= top and position < length_at(top)
+  claim pair < length_at(top) and level_of_pair(top, pair) == level
+  claim (pair == 0) == (level == top)
+  claim if level == top { position == 0 }
+  claim pair_of(level, link_at(top, position)) == pair
+  claim pair_of(level, link_at(top, position) | pair_bit) == pair
+}
+
+// Only buddies share an entry.
+proof fn pair_is_of_buddies(top: Level, level: Level, a: Position, b: Position) {
+  require is_block(top, level, a), is_block(top, level, b)
+  claim (pair_at(top, level, a) == pair_at(top, level, b)) == (b == a or b == buddy_of(level, a))
+}
+
+pub spec fn parent_of(level: Level, position: Position) -> Position {
+  opaque
+  position & ~length_at(level)
+}
+
+// A block's buddy and their parent are blocks too.
+pub proof fn family_are_blocks(top: Level, level: Level, position: Position) {
+  require is_block(top, level, position), level < top
+  claim 0 <= buddy_of(level, position) < length_at(top)
+  claim is_block(top, level, buddy_of(level, position)) and buddy_of(level, position) != position
+  claim is_block(top, level + 1, parent_of(level, position))
+}
+
+// So are both halves of the first part of a block.
+pub proof fn halves_are_blocks(top: Level, level: Level, position: Position, lower: Level) {
+  require is_block(top, level, position), lower < level
+  claim is_block(top, lower, position)
+  claim position + length_at(lower) < length_at(top)
+    and is_block(top, lower, position + length_at(lower))
+}
