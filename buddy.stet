@@ -74,6 +74,8 @@ pub fn Allocator.new(capacity: Int) -> Allocator fails BadCapacity {
       and result.largest_free() == capacity
   }
 
+  claim never panics
+
   if not (smallest_block <= capacity <= max_capacity and capacity.is_power_of_two()) {
     fail BadCapacity { capacity }
   }
@@ -87,6 +89,7 @@ pub fn Allocator.new(capacity: Int) -> Allocator fails BadCapacity {
 // Returns the size of the largest free block, or 0 if the memory is full.
 pub fn Allocator.largest_free(self) -> Size {
   claim cost.steps() <= level_count(@capacity)
+  claim never panics
 
   if @lists.highest_stocked() is some(level) { size_at(level) } else { 0 }
 }
@@ -106,8 +109,10 @@ pub inline fn Allocator.allocate(edit self, size: Int) -> Block fails NoRoom {
   }
 
   claim if succeeds { result.size == 256 or result.size < 2 * size }
+  claim if succeeds { result.offset + result.size <= @capacity }
   claim if succeeds { @free_bytes == old @free_bytes - result.size }
   claim cost.steps() <= 2 * level_count(old @capacity)
+  claim never panics
   claim terminates
   claim never allocates
   claim never frees
@@ -130,14 +135,13 @@ pub inline fn Allocator.free(edit self, take block: Block) {
   claim @largest_free() >= old block.size
   claim @free_bytes == old @free_bytes + old block.size
   claim cost.steps() <= 2 * level_count(old @capacity)
+  claim never panics except [reject_stranger]
   claim terminates
   claim never allocates
   claim never frees
 
   Block { offset, size } = take block
-  if offset >= @capacity or @free_bytes + size > @capacity {
-    panic("the block is from another allocator")
-  }
+  if offset >= @capacity or @free_bytes + size > @capacity { reject_stranger() }
 
   proof block_in_levels(@lists.top(), offset, size)
   @free_bytes += size
@@ -211,6 +215,8 @@ fn merge(edit lists: FreeLists, first_level: Level, first_position: Position) {
   proof whole_is_unlisted(lists, level, position)
   lists.push(level, position)
 }
+
+fn reject_stranger() -> never { panic("the block is from another allocator") }
 
 fn Allocator.no_room(self, requested: Int) -> NoRoom {
   NoRoom { requested, largest_free: @largest_free() }
