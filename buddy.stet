@@ -198,14 +198,15 @@ fn merge(edit lists: FreeLists, first_level: Level, first_position: Position) {
   claim never panics
   claim lists.highest_stocked() is some(highest) and highest >= first_level
 
+  top = lists.top()
   var level = first_level, position = first_position
-  while length_at(level) < lists.length() {
-    invariant first_level <= level and is_block(lists.top(), level, position)
+  while level < top {
+    invariant first_level <= level and is_block(top, level, position)
     invariant lists.length() == (old lists).length()
-    invariant level == lists.top() or lists.has_pair(level, position)
+    invariant level == top or lists.has_pair(level, position)
     invariant lists.total() + length_at(level) == (old lists).total() + length_at(first_level)
 
-    proof family_are_blocks(lists.top(), level, position)
+    proof family_are_blocks(top, level, position)
     lists.remove_buddy(level, position)
     position &= ~length_at(level)
     level += 1
