@@ -59,6 +59,10 @@ pub spec fn FreeLists.has_pair(self, level: Level, position: Position) -> Bool {
   @has(level, position) or @has(level, buddy_of(level, position))
 }
 
+pub spec fn FreeLists.listed_half(self, level: Level, position: Position) -> Int {
+  if @has(level, position) { position } else { buddy_of(level, position) }
+}
+
 // The total length of the listed blocks.
 pub spec fn FreeLists.total(self) -> Int { total_of(@listed) }
 
@@ -214,7 +218,7 @@ pub fn FreeLists.pop(edit self, level: Level) -> Position? {
 // if a stranger's block is listed already, it's that block which leaves.
 pub fn FreeLists.remove_buddy(edit self, level: Level, position: Position) {
   proved require is_block(@top(), level, position) and level < @top() and @has_pair(level, position)
-  spec leaving = if (old self).has(level, position) { position } else { buddy_of(level, position) }
+  spec leaving = (old self).listed_half(level, position)
   claim is_added(self, old self, level, leaving)
   claim never panics
 

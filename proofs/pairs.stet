@@ -66,3 +66,26 @@ pub proof fn halves_are_blocks(top: Level, level: Level, position: Position, low
   claim position + length_at(lower) < length_at(top)
     and is_block(top, lower, position + length_at(lower))
 }
+
+// A block and its buddy are the two halves of their parent.
+pub proof fn buddies_are_halves(top: Level, level: Level, position: Position) {
+  require is_block(top, level, position), level < top
+
+  spec (buddy, parent) = (buddy_of(level, position), parent_of(level, position))
+  claim min(position, buddy) == parent and max(position, buddy) == parent + length_at(level)
+  claim buddy_of(level, buddy) == position
+  claim length_at(level + 1) == 2 * length_at(level)
+  claim is_block(top, level + 1, position) == (parent == position)
+}
+
+// Two blocks are apart or the same, or else the larger holds all of the smaller one's parent.
+pub proof fn blocks_nest(top: Level, low: Level, a: Position, high: Level, b: Position) {
+  require is_block(top, low, a), is_block(top, high, b), low <= high
+  claim a + length_at(low) <= b
+    or b + length_at(high) <= a
+    or if low == high {
+      a == b
+    } else {
+      b <= parent_of(low, a) and parent_of(low, a) + 2 * length_at(low) <= b + length_at(high)
+    }
+}

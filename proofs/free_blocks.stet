@@ -1,0 +1,302 @@
+// How the free blocks change as a block is taken, halved, merged or listed. Partway through a call,
+// the block that's in hand counts as live.
+
+part of regions
+
+// Taking a free block leaves the others free, and frees no more.
+proof fn taking_leaves_others(
+  live: [Region],
+  top: Level,
+  level: Level,
+  position: Position,
+  other: Level,
+  at: Position,
+) {
+  require is_free(live, top, level, position)
+  claim is_free(live + [region_at(level, position)], top, other, at)
+    == (is_free(live, top, other, at) and (other != level or at != position))
+
+  unfold is_free(live, top, level, position)
+  unfold is_free(live, top, other, at)
+  unfold is_free(live + [region_at(level, position)], top, other, at)
+  if is_block(top, other, at) {
+    if level < top { buddies_are_halves(top, level, position) }
+    if other <= level {
+      blocks_nest(top, other, at, level, position)
+    } else {
+      blocks_nest(top, level, position, other, at)
+    }
+
+    if other < top {
+      buddies_are_halves(top, other, at)
+      family_are_blocks(top, other, at)
+      spec buddy = buddy_of(other, at)
+      buddies_are_halves(top, other, buddy)
+      if other <= level {
+        blocks_nest(top, other, buddy, level, position)
+      } else {
+        blocks_nest(top, level, position, other, buddy)
+      }
+    }
+  }
+}
+
+// Holding one half of a block, in place of all of it, frees just the other half.
+proof fn halving_frees_buddy(
+  live: [Region],
+  top: Level,
+  level: Level,
+  position: Position,
+  other: Level,
+  at: Position,
+) {
+  require is_block(top, level, position), level < top
+
+  spec parent = region_at(level + 1, parent_of(level, position))
+
+  require parent.is_clear_of(live)
+
+  claim is_free(live + [region_at(level, position)], top, other, at)
+    == (is_free(live + [parent], top, other, at)
+      or (other == level and at == buddy_of(level, position)))
+
+  unfold is_free(live + [parent], top, other, at)
+  unfold is_free(live + [region_at(level, position)], top, other, at)
+  buddies_are_halves(top, level, position)
+  family_are_blocks(top, level, position)
+  spec start = parent_of(level, position)
+  if is_block(top, other, at) {
+    if other <= level {
+      blocks_nest(top, other, at, level, position)
+      blocks_nest(top, other, at, level, buddy_of(level, position))
+    } else {
+      blocks_nest(top, level, position, other, at)
+    }
+
+    if other <= level {
+      blocks_nest(top, other, at, level + 1, start)
+    } else {
+      blocks_nest(top, level + 1, start, other, at)
+    }
+
+    if other < top {
+      buddies_are_halves(top, other, at)
+      family_are_blocks(top, other, at)
+      spec buddy = buddy_of(other, at)
+      if other <= level {
+        blocks_nest(top, other, buddy, level + 1, start)
+      } else {
+        blocks_nest(top, level + 1, start, other, buddy)
+        blocks_nest(top, level, position, other, buddy)
+      }
+    }
+  }
+}
+
+// Halving a block again and again frees each upper half.
+proof fn halving_frees_uppers(
+  live: [Region],
+  top: Level,
+  found: Level,
+  position: Position,
+  wanted: Level,
+  other: Level,
+  at: Position,
+) {
+  require is_block(top, found, position),
+    region_at(found, position).is_clear_of(live),
+    wanted <= found
+  decreases found - wanted
+  claim is_free(live + [region_at(wanted, position)], top, other, at)
+    == (is_free(live + [region_at(found, position)], top, other, at)
+      or (wanted <= other < found and at == position + length_at(other)))
+
+  if wanted < found {
+    halves_are_blocks(top, found, position, wanted)
+    if wanted + 1 < found { halves_are_blocks(top, found, position, wanted + 1) }
+    buddies_are_halves(top, wanted, position)
+    prove length_at(wanted + 1) <= length_at(found)
+    halving_frees_buddy(live, top, wanted, position, other, at)
+    halving_frees_uppers(live, top, found, position, wanted + 1, other, at)
+  }
+}
+
+// `after` has lost the block at `found`, and gained its upper halves from `wanted` up to `reached`.
+pub spec fn is_halved(
+  before: FreeLists,
+  after: FreeLists,
+  position: Position,
+  found: Level,
+  wanted: Level,
+  reached: Level,
+) -> Bool {
+  after.length() == before.length() and every level: Level {
+    every at: Position {
+      after.has(level, at)
+        == ((before.has(level, at) and (level != found or at != position))
+          or (wanted <= level < reached and at == position + length_at(level)))
+    }
+  }
+}
+
+// Taking a listed block, and keeping its first part, leaves the lists exact.
+pub proof fn cutting_is_exact(
+  before: FreeLists,
+  after: FreeLists,
+  live: [Region],
+  position: Position,
+  found: Level,
+  wanted: Level,
+) {
+  require before.has(found, position),
+    wanted <= found,
+    is_halved(before, after, position, found, wanted, found)
+  claim if are_exact(before, live) {
+    region_at(wanted, position).is_clear_of(live)
+      and are_exact(after, live + [region_at(wanted, position)])
+  }
+
+  if are_exact(before, live) {
+    spec top = before.top()
+    unfold are_exact(before, live)
+    prove is_free(live, top, found, position)
+    unfold is_free(live, top, found, position)
+    prove length_at(wanted) <= length_at(found)
+    prove every level: Level {
+      every at: Position {
+        after.has(level, at) == is_free(live + [region_at(wanted, position)], top, level, at)
+      }
+    } by {
+      taking_leaves_others(live, top, found, position, level, at)
+      halving_frees_uppers(live, top, found, position, wanted, level, at)
+    }
+
+    unfold are_exact(after, live + [region_at(wanted, position)])
+  }
+}
+
+// The lists are exact while this block is in hand, and it's apart from the live ones.
+pub spec fn is_in_hand(lists: FreeLists, live: [Region], level: Level, position: Position) -> Bool {
+  opaque
+  region_at(level, position).is_clear_of(live)
+    and are_exact(lists, live + [region_at(level, position)])
+}
+
+// Taking the buddy of the block in hand puts their parent in hand.
+pub proof fn merging_is_exact(
+  before: FreeLists,
+  after: FreeLists,
+  live: [Region],
+  level: Level,
+  position: Position,
+) {
+  require is_block(before.top(), level, position), level < before.top()
+  require is_added(after, before, level, before.listed_half(level, position)),
+    before.has_pair(level, position)
+  claim if is_in_hand(before, live, level, position) {
+    is_in_hand(after, live, level + 1, parent_of(level, position))
+  }
+
+  if is_in_hand(before, live, level, position) {
+    spec (top, held) = (before.top(), live + [region_at(level, position)])
+    spec (buddy, parent) = (buddy_of(level, position), parent_of(level, position))
+    unfold is_in_hand(before, live, level, position)
+    unfold are_exact(before, held)
+    buddies_are_halves(top, level, position)
+    family_are_blocks(top, level, position)
+    prove not is_free(held, top, level, position) by {
+      unfold is_free(held, top, level, position)
+      prove held[live.size] == region_at(level, position)
+    }
+
+    prove is_free(held, top, level, buddy)
+    unfold is_free(held, top, level, buddy)
+    prove region_at(level + 1, parent).is_clear_of(live)
+    spec merged = live + [region_at(level + 1, parent)]
+    prove not is_free(merged, top, level, buddy) by {
+      unfold is_free(merged, top, level, buddy)
+      prove merged[live.size] == region_at(level + 1, parent)
+    }
+
+    prove every other: Level {
+      every at: Position { after.has(other, at) == is_free(merged, top, other, at) }
+    } by {
+      halving_frees_buddy(live, top, level, position, other, at)
+    }
+
+    unfold are_exact(after, merged)
+    unfold is_in_hand(after, live, level + 1, parent)
+  }
+}
+
+// Listing the block in hand leaves the lists exact, if its buddy isn't listed.
+pub proof fn listing_is_exact(
+  before: FreeLists,
+  after: FreeLists,
+  live: [Region],
+  level: Level,
+  position: Position,
+) {
+  require is_block(before.top(), level, position), not before.has_pair(level, position)
+  require is_added(before, after, level, position)
+  claim if is_in_hand(before, live, level, position) { are_exact(after, live) }
+
+  if is_in_hand(before, live, level, position) {
+    spec (top, held) = (before.top(), live + [region_at(level, position)])
+    unfold is_in_hand(before, live, level, position)
+    unfold are_exact(before, held)
+    if level < top {
+      spec buddy = buddy_of(level, position)
+      buddies_are_halves(top, level, position)
+      family_are_blocks(top, level, position)
+      prove not is_free(held, top, level, buddy)
+      unfold is_free(held, top, level, buddy)
+      prove held[live.size] == region_at(level, position)
+    }
+
+    prove is_free(live, top, level, position) by { unfold is_free(live, top, level, position) }
+    prove every other: Level {
+      every at: Position { after.has(other, at) == is_free(live, top, other, at) }
+    } by {
+      taking_leaves_others(live, top, level, position, other, at)
+    }
+
+    unfold are_exact(after, live)
+  }
+}
+
+// A live block can be taken in hand, wherever it is in the list.
+pub proof fn live_is_in_hand(
+  lists: FreeLists,
+  live: [Region],
+  index: Int,
+  level: Level,
+  position: Position,
+) {
+  require are_exact(lists, live),
+    are_apart(live),
+    0 <= index < live.size,
+    live[index] == region_at(level, position)
+  claim is_in_hand(lists, live.without(index), level, position)
+
+  spec held = live.without(index) + [region_at(level, position)]
+  unfold are_exact(lists, live)
+  prove every other: Level {
+    every at: Position {
+      is_free(held, lists.top(), other, at) == is_free(live, lists.top(), other, at)
+    }
+  } by {
+    unfold is_free(held, lists.top(), other, at)
+    unfold is_free(live, lists.top(), other, at)
+    order_is_ignored(live, index, region_at(other, at))
+    order_is_ignored(live, index, region_at(other, buddy_of(other, at)))
+  }
+
+  unfold are_exact(lists, held)
+  unfold is_in_hand(lists, live.without(index), level, position)
+}
+
+proof fn order_is_ignored(live: [Region], index: Int, region: Region) {
+  require 0 <= index < live.size
+  claim region.is_clear_of(live.without(index) + [live[index]]) == region.is_clear_of(live)
+}
