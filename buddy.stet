@@ -11,8 +11,14 @@ import ./free_lists {
   FreeLists, Level, Position, buddy_of, family_are_blocks, halves_are_blocks, is_block, length_at,
   max_length, parent_of, whole_is_unlisted,
 }
+import ./regions {
+  are_apart, are_exact, cutting_is_exact, is_halved, is_in_hand, listing_is_exact, live_is_in_hand,
+  merging_is_exact, region_at, whole_is_exact,
+}
 
 part proofs/units
+
+pub type Region = regions.Region
 
 const smallest_block_bits = 8
 
@@ -31,6 +37,8 @@ pub unique type Block { pub readonly offset: Size, pub readonly size: Size }
   where size >= smallest_block
   claim @size.is_power_of_two() and @offset % @size == 0
 
+pub spec fn Block.region(self) -> Region { Region { offset: @offset, size: @size } }
+
 // It's unique because a copy would hand out the same bytes again.
 pub unique type Allocator {
   // The size of the whole memory in bytes.
@@ -38,9 +46,17 @@ pub unique type Allocator {
   // The total size of the free blocks. One request can get at most `largest_free()` of it.
   pub readonly free_bytes: Size,
   lists: FreeLists,
+  // The blocks that have been handed out, and haven't come back.
+  pub readonly live: ProofOnly<List<Region>> = proof_only([]),
+  // False once `free` has been given a block that wasn't live, which has to be a stranger's.
+  pub readonly is_used_properly: ProofOnly<Bool> = proof_only(true),
 } where capacity == lists.length() * smallest_block and smallest_block <= capacity <= max_capacity
   claim @capacity == size_at(@lists.top())
   claim @free_bytes == @lists.total() * smallest_block and @free_bytes <= @capacity
+  // No two live blocks share a byte, and no byte is lost.
+  claim if @is_used_properly { are_apart(@live) }
+  claim if @is_used_properly { @free_bytes == @capacity - @live.sum(region => region.size) }
+  claim if @is_used_properly { are_exact(@lists, @live) }
 
 // The number of block sizes in a memory, from 256 bytes up to all of it.
 spec fn level_count(capacity: Size) -> Int { (capacity / 256).bit_width() }
@@ -74,6 +90,7 @@ pub fn Allocator.new(capacity: Int) -> Allocator fails BadCapacity {
       and result.largest_free() == capacity
   }
 
+  claim if succeeds { result.live.is_empty() and result.is_used_properly }
   claim never panics
 
   if not (smallest_block <= capacity <= max_capacity and capacity.is_power_of_two()) {
@@ -83,6 +100,7 @@ pub fn Allocator.new(capacity: Int) -> Allocator fails BadCapacity {
   top = level_of(capacity)
   var lists = FreeLists.new(top)
   lists.push(top, 0)
+  proof whole_is_exact(lists)
   Allocator { capacity, free_bytes: capacity, lists }
 }
 
@@ -110,6 +128,8 @@ pub inline fn Allocator.allocate(edit self, size: Int) -> Block fails NoRoom {
 
   claim if succeeds { result.size == 256 or result.size < 2 * size }
   claim if succeeds { result.offset + result.size <= @capacity }
+  claim if succeeds { @live == old @live + [result.region()] }
+  claim @is_used_properly == old @is_used_properly and @capacity == old @capacity
   claim if succeeds { @free_bytes == old @free_bytes - result.size }
   claim cost.steps() <= 2 * level_count(old @capacity)
   claim never panics
@@ -121,10 +141,18 @@ pub inline fn Allocator.allocate(edit self, size: Int) -> Block fails NoRoom {
   wanted = level_of(max(size, smallest_block))
   position = @lists.pop(wanted) else (halve_down_to(edit @lists, wanted) else fail @no_room(size))
 
+  spec found = if (old @lists).is_stocked(wanted) {
+    wanted
+  } else {
+    (old @lists).lowest_stocked_above(wanted) else wanted
+  }
+
+  proof cutting_is_exact(old @lists, @lists, @live, position, found, wanted)
   proof block_in_bytes(@lists.top(), wanted, position)
   block = Block { offset: position * smallest_block, size: size_at(wanted) }
   if @free_bytes < block.size { panic("more is listed than is free") }
   @free_bytes -= block.size
+  @live = proof_only(@live + [block.region()])
   block
 }
 
@@ -134,6 +162,9 @@ pub inline fn Allocator.free(edit self, take block: Block) {
   // The room that comes back can be used at once.
   claim @largest_free() >= old block.size
   claim @free_bytes == old @free_bytes + old block.size
+  claim @is_used_properly == (old @is_used_properly and (old @live).has(block.region()))
+  claim if (old @live).find(block.region()) is some(index) { @live == (old @live).without(index) }
+  claim @capacity == old @capacity
   claim cost.steps() <= 2 * level_count(old @capacity)
   claim never panics except [reject_stranger]
   claim terminates
@@ -147,11 +178,20 @@ pub inline fn Allocator.free(edit self, take block: Block) {
   @free_bytes += size
   level = level_of(size)
   position = offset / smallest_block
+
+  spec found = @live.find(Region { offset, size })
+  @is_used_properly = proof_only(@is_used_properly and found is not none)
+  @live = proof_only(if found is some(index) { @live.without(index) } else { @live })
+  proof if @is_used_properly {
+    live_is_in_hand(@lists, old @live, found else 0, level, position)
+  }
+
   if @lists.is_buddy_free(level, position) {
-    merge(edit @lists, level, position)
+    merge(edit @lists, level, position, @live)
   } else {
     proof whole_is_unlisted(@lists, level, position)
     @lists.push(level, position)
+    proof listing_is_exact(old @lists, @lists, @live, level, position)
   }
 }
 
@@ -166,6 +206,10 @@ fn halve_down_to(edit lists: FreeLists, wanted: Level) -> Position? {
       and lists.total() == (old lists).total() - length_at(wanted)
   }
 
+  claim if result is some(position) and (old lists).lowest_stocked_above(wanted) is some(found) {
+    (old lists).has(found, position) and is_halved(old lists, lists, position, found, wanted, found)
+  }
+
   claim never panics
 
   found = try lists.lowest_stocked_above(wanted)
@@ -174,11 +218,7 @@ fn halve_down_to(edit lists: FreeLists, wanted: Level) -> Position? {
     invariant lists.length() == (old lists).length()
     invariant lists.total()
       == (old lists).total() - length_at(found) + length_at(level) - length_at(wanted)
-    invariant every other: Level {
-      every at: Position {
-        if level <= other < found { not lists.has(other, at) }
-      }
-    }
+    invariant is_halved(old lists, lists, position, found, wanted, level)
 
     proof halves_are_blocks(lists.top(), found, position, level)
     lists.push_first(level, position + length_at(level))
@@ -190,13 +230,20 @@ fn halve_down_to(edit lists: FreeLists, wanted: Level) -> Position? {
 
 // Merges a block with its free buddy, and so on up, and lists the result. This also takes the whole
 // memory, whose bit means nothing.
-fn merge(edit lists: FreeLists, first_level: Level, first_position: Position) {
+fn merge(
+  edit lists: FreeLists,
+  first_level: Level,
+  first_position: Position,
+  live: ProofOnly<List<Region>>,
+) {
   proved require is_block(lists.top(), first_level, first_position)
   proved require first_level == lists.top() or lists.has_pair(first_level, first_position)
   proved require lists.total() + length_at(first_level) <= lists.length()
   claim lists.total() == (old lists).total() + length_at(first_level)
-  claim never panics
   claim lists.highest_stocked() is some(highest) and highest >= first_level
+  spec is_proper = is_in_hand(old lists, live, first_level, first_position)
+  claim if is_proper { are_exact(lists, live) }
+  claim never panics
 
   top = lists.top()
   var level = first_level, position = first_position
@@ -205,16 +252,24 @@ fn merge(edit lists: FreeLists, first_level: Level, first_position: Position) {
     invariant lists.length() == (old lists).length()
     invariant level == top or lists.has_pair(level, position)
     invariant lists.total() + length_at(level) == (old lists).total() + length_at(first_level)
+    invariant if is_proper { is_in_hand(lists, live, level, position) }
 
-    proof family_are_blocks(top, level, position)
+    spec before = lists
     lists.remove_buddy(level, position)
+    proof {
+      family_are_blocks(top, level, position)
+      merging_is_exact(before, lists, live, level, position)
+    }
+
     position &= ~length_at(level)
     level += 1
     if not lists.is_buddy_free(level, position) { break }
   }
 
+  spec unlisted = lists
   proof whole_is_unlisted(lists, level, position)
   lists.push(level, position)
+  proof listing_is_exact(unlisted, lists, live, level, position)
 }
 
 fn reject_stranger() -> never { panic("the block is from another allocator") }

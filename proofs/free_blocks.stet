@@ -300,3 +300,19 @@ proof fn order_is_ignored(live: [Region], index: Int, region: Region) {
   require 0 <= index < live.size
   claim region.is_clear_of(live.without(index) + [live[index]]) == region.is_clear_of(live)
 }
+
+// With no live block, the lists are exact if they have the whole memory and nothing else.
+pub proof fn whole_is_exact(lists: FreeLists) {
+  require every level: Level {
+    every at: Position { lists.has(level, at) == (level == lists.top() and at == 0) }
+  }
+
+  claim are_exact(lists, [])
+
+  prove every level: Level {
+    every at: Position { lists.has(level, at) == is_free([], lists.top(), level, at) }
+  } by {
+    unfold is_free([], lists.top(), level, at)
+    unfold is_block(lists.top(), level, at)
+  }
+}
