@@ -12,11 +12,11 @@ import ./free_lists {
   max_length, parent_of, whole_is_unlisted,
 }
 import ./regions {
-  are_apart, are_exact, cutting_is_exact, is_halved, is_in_hand, listing_is_exact, live_is_in_hand,
-  merging_is_exact, region_at, whole_is_exact,
+  are_apart, are_exact, clear_is_stocked, is_free, cutting_is_exact, is_halved, is_in_hand,
+  listing_is_exact, live_is_in_hand, merging_is_exact, region_at, whole_is_exact,
 }
 
-part proofs/units
+part proofs/units, proofs/room
 
 pub type Region = regions.Region
 
@@ -57,6 +57,16 @@ pub unique type Allocator {
   claim if @is_used_properly { are_apart(@live) }
   claim if @is_used_properly { @free_bytes == @capacity - @live.sum(region => region.size) }
   claim if @is_used_properly { are_exact(@lists, @live) }
+
+// A block of this size could go at this offset without touching a live one. This looks only at the
+// live blocks, and not at the lists.
+pub spec fn Allocator.has_room(self, offset: Size, size: Size) -> Bool {
+  size >= 256
+    and size.is_power_of_two()
+    and offset % size == 0
+    and offset + size <= @capacity
+    and Region { offset, size }.is_clear_of(@live)
+}
 
 // The number of block sizes in a memory, from 256 bytes up to all of it.
 spec fn level_count(capacity: Size) -> Int { (capacity / 256).bit_width() }
@@ -106,9 +116,25 @@ pub fn Allocator.new(capacity: Int) -> Allocator fails BadCapacity {
 
 // Returns the size of the largest free block, or 0 if the memory is full.
 pub fn Allocator.largest_free(self) -> Size {
+  // There's room for a block of this size, and for none that's larger.
+  claim if @is_used_properly and result > 0 {
+    any offset: Size { @has_room(offset, result) }
+  }
+
+  claim if @is_used_properly {
+    every offset: Size {
+      every size: Size {
+        if @has_room(offset, size) { size <= result }
+      }
+    }
+  }
+
+  // Once everything is dropped, the memory is one whole block again.
+  claim if @is_used_properly and @live.is_empty() { result == @capacity }
   claim cost.steps() <= level_count(@capacity)
   claim never panics
 
+  proof if @is_used_properly { room_is_listed(self) }
   if @lists.highest_stocked() is some(level) { size_at(level) } else { 0 }
 }
 
@@ -121,6 +147,12 @@ pub inline fn Allocator.allocate(edit self, size: Int) -> Block fails NoRoom {
 
   // Even a request for no bytes needs a block.
   claim fails == ((old self).largest_free() < max(size, 1))
+  claim if fails and @is_used_properly {
+    every offset: Size {
+      every room: Size { room < size or not @has_room(offset, room) }
+    }
+  }
+
   claim if fails { identical(self, old self) }
   claim if succeeds {
     result.size >= max(size, 256) and result.size.is_power_of_two()

@@ -316,3 +316,23 @@ pub proof fn whole_is_exact(lists: FreeLists) {
     unfold is_block(lists.top(), level, at)
   }
 }
+
+// A block that no live one touches is inside a listed one.
+pub proof fn clear_is_stocked(lists: FreeLists, live: [Region], level: Level, position: Position) {
+  require are_exact(lists, live), is_block(lists.top(), level, position)
+  require region_at(level, position).is_clear_of(live)
+  decreases lists.top() - level
+  claim lists.highest_stocked() is some(highest) and highest >= level
+
+  spec top = lists.top()
+  unfold are_exact(lists, live)
+  unfold is_free(live, top, level, position)
+  if is_free(live, top, level, position) {
+    prove lists.has(level, position)
+    prove lists.is_stocked(level)
+  } else {
+    buddies_are_halves(top, level, position)
+    family_are_blocks(top, level, position)
+    clear_is_stocked(lists, live, level + 1, parent_of(level, position))
+  }
+}
