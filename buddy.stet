@@ -53,6 +53,9 @@ pub unique type Allocator {
 } where capacity == lists.length() * smallest_block and smallest_block <= capacity <= max_capacity
   claim @capacity == size_at(@lists.top())
   claim @free_bytes == @lists.total() * smallest_block and @free_bytes <= @capacity
+  claim every region in @live {
+    0 <= region.offset and region.offset + region.size <= @capacity
+  }
   // No two live blocks share a byte, and no byte is lost.
   claim if @is_used_properly { are_apart(@live) }
   claim if @is_used_properly { @free_bytes == @capacity - @live.sum(region => region.size) }

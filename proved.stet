@@ -1,0 +1,72 @@
+// A rule about a whole performance, which uses only what a caller can. Users can't import this
+// file.
+
+import ./buddy { Allocator, BadCapacity, Block }
+
+// A load has the sound's size, and a drop says which of the loaded sounds goes.
+pub type Cue = load(Size) | drop(Size)
+
+// Plays any cues in any memory, and panics if a rule is broken. The claim proves that neither these
+// checks nor the allocator ever do. The checks read the real blocks, and share no helper with the
+// allocator's claims.
+pub fn perform(capacity: Int, cues: [Cue]) fails BadCapacity {
+  claim never panics
+
+  var allocator = Allocator.new(capacity), loaded = List<Block>()
+  for done, cue in cues {
+    invariant holds_all(allocator, loaded)
+      and allocator.capacity == capacity
+      and loaded.size <= done
+
+    match cue {
+      :load(size) => {
+        block = allocator.allocate(size) catch _ { continue }
+        if block.size < size { panic("a block is too small") }
+        if block.offset % block.size != 0 { panic("a block isn't aligned") }
+        if block.offset + block.size > capacity { panic("a block reaches outside the memory") }
+        for index, other in loaded {
+          prove not allocator.live[index].overlaps(allocator.live[loaded.size])
+          is_before = block.offset + block.size <= other.offset
+          is_after = block.offset >= other.offset + other.size
+          if not (is_before or is_after) { panic("two blocks overlap") }
+        }
+
+        loaded.push(block)
+      }
+      :drop(index) => if index < loaded.size {
+        prove allocator.live.find(loaded[index].region()) == index
+        free_live(edit allocator, loaded.remove(index))
+      }
+    }
+  }
+
+  while loaded.pop() is some(block) {
+    invariant holds_all(allocator, loaded) and allocator.capacity == capacity
+
+    prove allocator.live.find(block.region()) == loaded.size
+    free_live(edit allocator, block)
+  }
+
+  _ = allocator.allocate(capacity) catch _ { panic("the memory isn't one whole block") }
+}
+
+// A live block is never taken for a stranger's.
+pub fn free_live(edit allocator: Allocator, take block: Block) {
+  proved require allocator.is_used_properly and allocator.live.has(block.region())
+  claim never panics
+
+  proof {
+    spec index = allocator.live.find(block.region()) else 0
+    sum_without(allocator.live, index, region => region.size)
+    sum_le(allocator.live.without(index), _ => 0, region => region.size)
+  }
+
+  allocator.free(block)
+}
+
+// The caller holds just the blocks that are live.
+spec fn holds_all(allocator: Allocator, loaded: [Block]) -> Bool {
+  allocator.is_used_properly
+    and allocator.live.size == loaded.size
+    and every index, block in loaded { allocator.live[index] == block.region() }
+}
