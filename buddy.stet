@@ -12,12 +12,13 @@ import ./free_lists {
   max_length, parent_of, whole_is_unlisted,
 }
 import ./regions {
-  are_apart, are_exact, clear_is_stocked, is_free, cutting_is_exact, is_halved, is_in_hand,
+  are_apart, are_exact, clear_is_stocked, cutting_is_exact, is_free, is_halved, is_in_hand,
   listing_is_exact, live_is_in_hand, merging_is_exact, region_at, whole_is_exact,
 }
 
 part proofs/units, proofs/room
 
+// A stretch of the memory, for claims to speak of.
 pub type Region = regions.Region
 
 const smallest_block_bits = 8
@@ -48,7 +49,7 @@ pub unique type Allocator {
   lists: FreeLists,
   // The blocks that have been handed out, and haven't come back.
   pub readonly live: ProofOnly<List<Region>> = proof_only([]),
-  // False once `free` has been given a block that wasn't live, which has to be a stranger's.
+  // False once `free` has been given a block that wasn't live, which has to be another allocator's.
   pub readonly is_used_properly: ProofOnly<Bool> = proof_only(true),
 } where capacity == lists.length() * smallest_block and smallest_block <= capacity <= max_capacity
   claim @capacity == size_at(@lists.top())
@@ -59,6 +60,7 @@ pub unique type Allocator {
   // No two live blocks share a byte, and no byte is lost.
   claim if @is_used_properly { are_apart(@live) }
   claim if @is_used_properly { @free_bytes == @capacity - @live.sum(region => region.size) }
+  // The lists have just the blocks that the live ones leave free, fully merged.
   claim if @is_used_properly { are_exact(@lists, @live) }
 
 // A block of this size could go at this offset without touching a live one. This looks only at the
@@ -250,7 +252,6 @@ fn halve_down_to(edit lists: FreeLists, wanted: Level) -> Position? {
   found = try lists.lowest_stocked_above(wanted)
   position = try lists.pop(found)
   for level in wanted..found {
-    invariant lists.length() == (old lists).length()
     invariant lists.total()
       == (old lists).total() - length_at(found) + length_at(level) - length_at(wanted)
     invariant is_halved(old lists, lists, position, found, wanted, level)
@@ -264,7 +265,7 @@ fn halve_down_to(edit lists: FreeLists, wanted: Level) -> Position? {
 }
 
 // Merges a block with its free buddy, and so on up, and lists the result. This also takes the whole
-// memory, whose bit means nothing.
+// memory, whose bit means nothing. `live` is the other live blocks, which only the proof needs.
 fn merge(
   edit lists: FreeLists,
   first_level: Level,
@@ -284,7 +285,6 @@ fn merge(
   var level = first_level, position = first_position
   while level < top {
     invariant first_level <= level and is_block(top, level, position)
-    invariant lists.length() == (old lists).length()
     invariant level == top or lists.has_pair(level, position)
     invariant lists.total() + length_at(level) == (old lists).total() + length_at(first_level)
     invariant if is_proper { is_in_hand(lists, live, level, position) }
@@ -307,6 +307,7 @@ fn merge(
   proof listing_is_exact(unlisted, lists, live, level, position)
 }
 
+// proved.stet shows that a live block never gets here.
 fn reject_stranger() -> never { panic("the block is from another allocator") }
 
 fn Allocator.no_room(self, requested: Int) -> NoRoom {

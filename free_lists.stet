@@ -101,7 +101,6 @@ pub fn FreeLists.is_stocked(self, level: Level) -> Bool {
   claim if result { @total() >= length_at(level) and level <= @top() }
 
   proof list_is_held(self, level)
-  prove if @listed[level].size > 0 { @has(level, @listed[level][0]) }
   0 <= Int(@fronts[level]) - @entries.size < @entries.size
 }
 
@@ -138,7 +137,7 @@ pub inline fn FreeLists.is_buddy_free(self, level: Level, position: Position) ->
   (@entries[pair_of(level, @link_to(position))].back & pair_bit) != 0
 }
 
-// The lists are as they were, but for this one block.
+// `after` has all of `before`'s blocks, and this one more.
 pub spec fn is_added(before: FreeLists, after: FreeLists, level: Level, position: Int) -> Bool {
   after.length() == before.length()
     and after.total() == before.total() + length_at(level)
@@ -199,10 +198,7 @@ pub fn FreeLists.pop(edit self, level: Level) -> Position? {
 
   if not @is_stocked(level) { return none }
   spec at = @listed[level].size - 1
-  proof {
-    list_is_held(self, level)
-    links_are_right(self, level, at)
-  }
+  proof list_is_held(self, level)
 
   link = @fronts[level]
   edit entry = @entries[pair_of(level, link)]

@@ -2,8 +2,8 @@
 // runs.
 
 import ./free_lists {
-  FreeLists, Level, Position, halves_are_blocks, is_added, blocks_nest, buddies_are_halves,
-  buddy_of, family_are_blocks, is_block, length_at, parent_of,
+  FreeLists, Level, Position, blocks_nest, buddies_are_halves, buddy_of, family_are_blocks,
+  halves_are_blocks, is_added, is_block, length_at, parent_of,
 }
 
 part proofs/free_blocks

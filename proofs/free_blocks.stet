@@ -18,25 +18,13 @@ proof fn taking_leaves_others(
 
   unfold is_free(live, top, level, position)
   unfold is_free(live, top, other, at)
-  unfold is_free(live + [region_at(level, position)], top, other, at)
   if is_block(top, other, at) {
     if level < top { buddies_are_halves(top, level, position) }
-    if other <= level {
-      blocks_nest(top, other, at, level, position)
-    } else {
-      blocks_nest(top, level, position, other, at)
-    }
-
+    if other <= level { blocks_nest(top, other, at, level, position) }
     if other < top {
       buddies_are_halves(top, other, at)
-      family_are_blocks(top, other, at)
       spec buddy = buddy_of(other, at)
       buddies_are_halves(top, other, buddy)
-      if other <= level {
-        blocks_nest(top, other, buddy, level, position)
-      } else {
-        blocks_nest(top, level, position, other, buddy)
-      }
     }
   }
 }
@@ -61,7 +49,6 @@ proof fn halving_frees_buddy(
       or (other == level and at == buddy_of(level, position)))
 
   unfold is_free(live + [parent], top, other, at)
-  unfold is_free(live + [region_at(level, position)], top, other, at)
   buddies_are_halves(top, level, position)
   family_are_blocks(top, level, position)
   spec start = parent_of(level, position)
@@ -69,26 +56,14 @@ proof fn halving_frees_buddy(
     if other <= level {
       blocks_nest(top, other, at, level, position)
       blocks_nest(top, other, at, level, buddy_of(level, position))
-    } else {
-      blocks_nest(top, level, position, other, at)
-    }
-
-    if other <= level {
       blocks_nest(top, other, at, level + 1, start)
-    } else {
-      blocks_nest(top, level + 1, start, other, at)
     }
 
     if other < top {
       buddies_are_halves(top, other, at)
       family_are_blocks(top, other, at)
       spec buddy = buddy_of(other, at)
-      if other <= level {
-        blocks_nest(top, other, buddy, level + 1, start)
-      } else {
-        blocks_nest(top, level + 1, start, other, buddy)
-        blocks_nest(top, level, position, other, buddy)
-      }
+      if other <= level { blocks_nest(top, other, buddy, level + 1, start) }
     }
   }
 }
@@ -113,9 +88,7 @@ proof fn halving_frees_uppers(
 
   if wanted < found {
     halves_are_blocks(top, found, position, wanted)
-    if wanted + 1 < found { halves_are_blocks(top, found, position, wanted + 1) }
     buddies_are_halves(top, wanted, position)
-    prove length_at(wanted + 1) <= length_at(found)
     halving_frees_buddy(live, top, wanted, position, other, at)
     halving_frees_uppers(live, top, found, position, wanted + 1, other, at)
   }
@@ -158,10 +131,6 @@ pub proof fn cutting_is_exact(
 
   if are_exact(before, live) {
     spec top = before.top()
-    unfold are_exact(before, live)
-    prove is_free(live, top, found, position)
-    unfold is_free(live, top, found, position)
-    prove length_at(wanted) <= length_at(found)
     prove every level: Level {
       every at: Position {
         after.has(level, at) == is_free(live + [region_at(wanted, position)], top, level, at)
@@ -170,8 +139,6 @@ pub proof fn cutting_is_exact(
       taking_leaves_others(live, top, found, position, level, at)
       halving_frees_uppers(live, top, found, position, wanted, level, at)
     }
-
-    unfold are_exact(after, live + [region_at(wanted, position)])
   }
 }
 
@@ -200,32 +167,19 @@ pub proof fn merging_is_exact(
   if is_in_hand(before, live, level, position) {
     spec (top, held) = (before.top(), live + [region_at(level, position)])
     spec (buddy, parent) = (buddy_of(level, position), parent_of(level, position))
-    unfold is_in_hand(before, live, level, position)
-    unfold are_exact(before, held)
     buddies_are_halves(top, level, position)
-    family_are_blocks(top, level, position)
-    prove not is_free(held, top, level, position) by {
-      unfold is_free(held, top, level, position)
-      prove held[live.size] == region_at(level, position)
-    }
 
+    // The block in hand isn't free, so the half that was listed is its buddy.
+    prove not is_free(held, top, level, position)
     prove is_free(held, top, level, buddy)
-    unfold is_free(held, top, level, buddy)
     prove region_at(level + 1, parent).is_clear_of(live)
     spec merged = live + [region_at(level + 1, parent)]
-    prove not is_free(merged, top, level, buddy) by {
-      unfold is_free(merged, top, level, buddy)
-      prove merged[live.size] == region_at(level + 1, parent)
-    }
 
     prove every other: Level {
       every at: Position { after.has(other, at) == is_free(merged, top, other, at) }
     } by {
       halving_frees_buddy(live, top, level, position, other, at)
     }
-
-    unfold are_exact(after, merged)
-    unfold is_in_hand(after, live, level + 1, parent)
   }
 }
 
@@ -243,25 +197,19 @@ pub proof fn listing_is_exact(
 
   if is_in_hand(before, live, level, position) {
     spec (top, held) = (before.top(), live + [region_at(level, position)])
-    unfold is_in_hand(before, live, level, position)
-    unfold are_exact(before, held)
     if level < top {
       spec buddy = buddy_of(level, position)
       buddies_are_halves(top, level, position)
       family_are_blocks(top, level, position)
       prove not is_free(held, top, level, buddy)
-      unfold is_free(held, top, level, buddy)
-      prove held[live.size] == region_at(level, position)
     }
 
-    prove is_free(live, top, level, position) by { unfold is_free(live, top, level, position) }
+    prove is_free(live, top, level, position)
     prove every other: Level {
       every at: Position { after.has(other, at) == is_free(live, top, other, at) }
     } by {
       taking_leaves_others(live, top, level, position, other, at)
     }
-
-    unfold are_exact(after, live)
   }
 }
 
@@ -280,25 +228,11 @@ pub proof fn live_is_in_hand(
   claim is_in_hand(lists, live.without(index), level, position)
 
   spec held = live.without(index) + [region_at(level, position)]
-  unfold are_exact(lists, live)
   prove every other: Level {
     every at: Position {
       is_free(held, lists.top(), other, at) == is_free(live, lists.top(), other, at)
     }
-  } by {
-    unfold is_free(held, lists.top(), other, at)
-    unfold is_free(live, lists.top(), other, at)
-    order_is_ignored(live, index, region_at(other, at))
-    order_is_ignored(live, index, region_at(other, buddy_of(other, at)))
   }
-
-  unfold are_exact(lists, held)
-  unfold is_in_hand(lists, live.without(index), level, position)
-}
-
-proof fn order_is_ignored(live: [Region], index: Int, region: Region) {
-  require 0 <= index < live.size
-  claim region.is_clear_of(live.without(index) + [live[index]]) == region.is_clear_of(live)
 }
 
 // With no live block, the lists are exact if they have the whole memory and nothing else.
@@ -308,13 +242,6 @@ pub proof fn whole_is_exact(lists: FreeLists) {
   }
 
   claim are_exact(lists, [])
-
-  prove every level: Level {
-    every at: Position { lists.has(level, at) == is_free([], lists.top(), level, at) }
-  } by {
-    unfold is_free([], lists.top(), level, at)
-    unfold is_block(lists.top(), level, at)
-  }
 }
 
 // A block that no live one touches is inside a listed one.
@@ -325,12 +252,7 @@ pub proof fn clear_is_stocked(lists: FreeLists, live: [Region], level: Level, po
   claim lists.highest_stocked() is some(highest) and highest >= level
 
   spec top = lists.top()
-  unfold are_exact(lists, live)
-  unfold is_free(live, top, level, position)
-  if is_free(live, top, level, position) {
-    prove lists.has(level, position)
-    prove lists.is_stocked(level)
-  } else {
+  if not is_free(live, top, level, position) {
     buddies_are_halves(top, level, position)
     family_are_blocks(top, level, position)
     clear_is_stocked(lists, live, level + 1, parent_of(level, position))

@@ -65,7 +65,6 @@ proof fn list_is_held(lists: FreeLists, level: Level) {
   claim lists.total() >= blocks.size * length_at(level) by {
     spec levels = range_list(1, max_level + 1)
     sum_without(levels, level - 1, n => lists.listed[n].size * length_at(n))
-    sum_le(levels.without(level - 1), _ => 0, n => lists.listed[n].size * length_at(n))
   }
 }
 
@@ -89,7 +88,6 @@ proof fn bit_is_right(lists: FreeLists, level: Level, position: Position) {
   }
 
   list_is_held(lists, level)
-  unfold holds_list(lists.entries, top, level, blocks)
   prove every other in blocks {
     (pair_at(top, level, other) == own) == (other == position or other == buddy_of(level, position))
   } by {
@@ -117,7 +115,6 @@ proof fn links_are_right(lists: FreeLists, level: Level, at: Int) {
   }
 
   list_is_held(lists, level)
-  unfold holds_list(lists.entries, top, level, blocks)
 }
 
 // `after` holds the same lists, but with `blocks` as one level's.
@@ -151,7 +148,6 @@ proof fn pushed(lists: FreeLists, after: [Entry], level: Level, position: Positi
 
   list_is_held(lists, level)
   bit_is_right(lists, level, position)
-  unfold holds_list(lists.entries, top, level, blocks)
   unfold holds_list(after, top, level, blocks + [position])
   others_are_kept(lists, after, level, blocks + [position])
 }
@@ -203,11 +199,8 @@ proof fn others_are_kept(lists: FreeLists, after: [Entry], level: Level, blocks:
   claim holds_with(lists, after, level, blocks)
 
   spec (top, listed) = (lists.top(), lists.listed.with_item_at(level, blocks))
-  unfold holds_lists(lists.entries, lists.fronts, top, lists.listed)
   prove every other in 1..=max_level {
     if other != level { holds_list(after, top, other, listed[other]) }
-  } by {
-    other_is_kept(lists, after, level, blocks, other)
   }
 
   sum_differs_at(
@@ -216,19 +209,4 @@ proof fn others_are_kept(lists: FreeLists, after: [Entry], level: Level, blocks:
     n => lists.listed[n].size * length_at(n),
     n => listed[n].size * length_at(n),
   )
-}
-
-proof fn other_is_kept(
-  lists: FreeLists,
-  after: [Entry],
-  level: Level,
-  blocks: [Position],
-  other: Level,
-) {
-  require is_replaced(lists, after, level, blocks), other != level
-  claim holds_list(after, lists.top(), other, lists.listed[other])
-
-  list_is_held(lists, other)
-  unfold holds_list(lists.entries, lists.top(), other, lists.listed[other])
-  unfold holds_list(after, lists.top(), other, lists.listed[other])
 }

@@ -1,4 +1,4 @@
-// Facts about how the table is numbered.
+// Facts about where blocks are, and how their pairs are numbered.
 
 part of free_lists
 
@@ -59,7 +59,7 @@ pub proof fn family_are_blocks(top: Level, level: Level, position: Position) {
   claim is_block(top, level + 1, parent_of(level, position))
 }
 
-// So are both halves of the first part of a block.
+// A block starts with two blocks of each lower level.
 pub proof fn halves_are_blocks(top: Level, level: Level, position: Position, lower: Level) {
   require is_block(top, level, position), lower < level
   claim is_block(top, lower, position)

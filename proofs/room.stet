@@ -7,7 +7,6 @@ proof fn listed_has_room(allocator: Allocator, level: Level, position: Position)
   claim allocator.has_room(position * smallest_block, size_at(level))
 
   unfold are_exact(allocator.lists, allocator.live)
-  unfold is_free(allocator.live, allocator.lists.top(), level, position)
   block_in_bytes(allocator.lists.top(), level, position)
 }
 

@@ -5,7 +5,7 @@ part of buddy
 proof fn block_in_bytes(top: Level, level: Level, position: Position) {
   require is_block(top, level, position)
   claim size_at(level) == length_at(level) * smallest_block and size_at(level).is_power_of_two()
-  claim position * smallest_block % size_at(level) == 0 by { cases level }
+  claim position * smallest_block % size_at(level) == 0
   claim position * smallest_block + size_at(level) <= size_at(top)
 
   unfold is_block(top, level, position)
