@@ -10,7 +10,8 @@
 3. A sound gets all the room it asked for, and is refused only when no free block is large enough.
 4. A refusal changes nothing.
 5. Once every sound is dropped, the memory is one whole block again.
-6. The music never pauses: a call takes at most a few steps for each size level, and never uses the heap.
+6. The music never pauses: a call takes at most a few steps for each size level, never uses the heap, and is never the first to touch a page of the table.
+7. The music never stops: no call panics, as long as sizes aren't negative and each block goes back to its own allocator.
 
 ## Other rules
 - A request is cut from the smallest free block that holds it. Among blocks of that size, the one that became free last is used.

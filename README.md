@@ -31,7 +31,7 @@ fn main() {
 | `largest_free()` | The size of the largest free block, or 0 if there's none. |
 | `free_bytes`, `capacity` | The total size of the free blocks, and of the memory. |
 
-A `Block` can't be copied, changed or made up, so returning one twice or with the wrong size doesn't compile. Two things are up to you. A block that you never free stays in use. And if you have several allocators, each block has to go back to the one that it came from: a stranger's block panics if it's out of range, but otherwise may corrupt the lists. Blocks aren't cleared between sounds.
+A `Block` can't be copied, changed or made up, so returning one twice or with the wrong size doesn't compile. Two things are up to you. A block that you never free stays in use. And if you have several allocators, each block has to go back to the one that it came from: a stranger's block panics if it's out of range, but otherwise may lead to two sounds getting the same bytes. Blocks aren't cleared between sounds.
 
 demo/main.stet is a small keyboard that swaps sounds while a loop plays. To run it: `stet build demo/main.stet -o tmp/demo && tmp/demo`.
 
@@ -49,17 +49,29 @@ Most calls neither halve nor merge, and those run no loop. The rest, and `larges
 | Halving or merging at every level, in every call | 10 million | 0.5 s | 50 ns |
 
 ## What's proved
-These hold for every call that doesn't panic.
+These hold for every capacity up to 512 GiB, and any order of calls.
 - `Allocator.new` accepts exactly the capacities above, and `largest_free()` and `free_bytes` start as the whole capacity.
-- A request is refused exactly when `largest_free()` is 0 or less than the size asked for. That `largest_free()` matches the memory that's really free is only tested.
-- A refusal changes nothing.
-- A block's size is the smallest power of two, from 256 up, that holds the request.
+- A block's size is the smallest power of two, from 256 up, that holds the request. It starts at a multiple of that size, and ends inside the memory.
+- A request is refused exactly when `largest_free()` is 0 or less than the size asked for, and a refusal changes nothing.
 - `free_bytes` falls and rises by exactly each block's size, and after a `free`, `largest_free()` is at least that size.
-- `allocate` and `free` take at most two steps for each size level, and `largest_free()` one. A step is about one pass of a loop. The compiler also checks that neither uses the heap.
+- Nothing panics, but for a negative size and `free`'s check for a stranger's block.
+- `allocate` and `free` take at most two steps for each size level, and `largest_free()` one. A step is about one pass of a loop, by Stet's own count, so this isn't a limit on time. The compiler also checks that `allocate` and `free` don't use the heap.
+- The table's links and bits always form proper lists, and each edit of a list gets what it relies on, such as a clear bit or an empty list.
+
+These hold as long as each block goes back to the allocator that it came from. Nothing proves that your program does so.
+- Live blocks never overlap.
+- No room is lost. `free_bytes` is the capacity less the live blocks, and `largest_free()` is the size of the largest aligned block that would fit between them. So a request is refused only if no such block would hold it.
+- Free buddies always merge, so the memory is one whole block again once everything is dropped.
+- `free` never panics.
+
+The proofs say nothing about the sound memory, which the allocator never sees, so keeping each sound inside its block is up to you. Nor do they cover the heap running out in `Allocator.new`.
+
+To read the claims, start with proved.stet, which plays any performance through the public calls. buddy.stet has the claims of each call, regions.stet says what a free block is, and proofs/ has the lemmas. Your own `stet prove` repeats some of these proofs, which takes about 20 s the first time.
 
 ## What's only tested
-- Live blocks never overlap, stay inside the memory, and start at a multiple of their size.
-- Free buddies always merge, so the memory is one block again once everything is dropped.
-- No proper use panics. Indexes and ranges in the table are checked at run time.
+- Which free block a request gets: the lower part of the smallest that holds it, and of those the one that became free last.
+- The whole table is mapped in `Allocator.new`. test/mapped_table.stet counts page faults, on Linux. The pages aren't locked, so a system that swaps could still take them away.
+- A stranger's block panics if it's out of range (test/stranger_block.stet). That's checked on every call of `free`.
+- What `NoRoom` and `BadCapacity` hold, and their messages.
 
-The tests compare the lists and bits with a model (model.tests) after every call, on generated runs and in every reachable state of a memory of eight smallest blocks. There, and through a whole song, each answer also has to be exactly that of a plain allocator (plain.tests). test/full_performance.stet checks each load, drop and refusal of 100 songs against a map of which sound is where. Times are measured, and not proved.
+The tests compare the lists and bits with a model (model.tests) after every call, on generated runs and in every reachable state of a memory of eight smallest blocks. There, through a whole song and in a memory of 512 GiB, each answer also has to be exactly that of a plain allocator (plain.tests). The tests of that memory reserve 16 GiB for its table, but touch only a few pages. test/full_performance.stet checks each load, drop and refusal of 100 songs against a map of which sound is where. Times are measured, and not proved.
