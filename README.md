@@ -55,7 +55,8 @@ These hold for every capacity up to 512 GiB, and any order of calls.
 - A request is refused exactly when `largest_free()` is 0 or less than the size asked for, and a refusal changes nothing.
 - `free_bytes` falls and rises by exactly each block's size, and after a `free`, `largest_free()` is at least that size.
 - Nothing panics, but for a negative size and `free`'s check for a stranger's block.
-- `allocate` and `free` take at most two steps for each size level, and `largest_free()` one. A step is about one pass of a loop, by Stet's own count, so this isn't a limit on time. The compiler also checks that `allocate` and `free` don't use the heap.
+- `allocate`, `free` and `largest_free()` always end. `allocate` looks at each size level's list at most twice, and `largest_free()` once. `allocate` halves, and `free` merges, at most once for each level. That each of those steps is short is only tested.
+- The compiler also checks that `allocate` and `free` don't use the heap.
 - The table's links and bits always form proper lists, and each edit of a list gets what it relies on, such as a clear bit or an empty list.
 
 These hold as long as each block goes back to the allocator that it came from. Nothing proves that your program does so.
@@ -70,6 +71,7 @@ To read the claims, start with proved.stet, which plays any performance through 
 
 ## What's only tested
 - Which free block a request gets: the lower part of the smallest that holds it, and of those the one that became free last.
+- No step walks a list. test/long_lists.stet makes each kind of call beside a list of millions of blocks, and gives up if that's slow.
 - The whole table is mapped in `Allocator.new`. test/mapped_table.stet counts page faults, on Linux. The pages aren't locked, so a system that swaps could still take them away.
 - A stranger's block panics if it's out of range (test/stranger_block.stet). That's checked on every call of `free`.
 - What `NoRoom` and `BadCapacity` hold, and their messages.

@@ -5,8 +5,6 @@
 
 pub module
 
-import cost
-
 import ./free_lists {
   FreeLists, Level, Position, buddy_of, family_are_blocks, halves_are_blocks, is_block, length_at,
   max_length, parent_of, whole_is_unlisted,
@@ -136,8 +134,9 @@ pub fn Allocator.largest_free(self) -> Size {
 
   // Once everything is dropped, the memory is one whole block again.
   claim if @is_used_properly and @live.is_empty() { result == @capacity }
-  claim cost.steps() <= level_count(@capacity)
+  claim FreeLists.is_stocked.calls.size <= level_count(@capacity)
   claim never panics
+  claim terminates
 
   proof if @is_used_properly { room_is_listed(self) }
   if @lists.highest_stocked() is some(level) { size_at(level) } else { 0 }
@@ -168,7 +167,11 @@ pub inline fn Allocator.allocate(edit self, size: Int) -> Block fails NoRoom {
   claim if succeeds { @live == old @live + [result.region()] }
   claim @is_used_properly == old @is_used_properly and @capacity == old @capacity
   claim if succeeds { @free_bytes == old @free_bytes - result.size }
-  claim cost.steps() <= 2 * level_count(old @capacity)
+
+  // It looks at each level's list at most twice, and halves at most once for each.
+  claim FreeLists.is_stocked.calls.size <= 2 * level_count(old @capacity)
+  claim FreeLists.pop.calls.size <= 2
+    and FreeLists.push_first.calls.size < level_count(old @capacity)
   claim never panics
   claim terminates
   claim never allocates
@@ -202,7 +205,11 @@ pub inline fn Allocator.free(edit self, take block: Block) {
   claim @is_used_properly == (old @is_used_properly and (old @live).has(block.region()))
   claim if (old @live).find(block.region()) is some(index) { @live == (old @live).without(index) }
   claim @capacity == old @capacity
-  claim cost.steps() <= 2 * level_count(old @capacity)
+
+  // It reads a bit and merges at most once for each level.
+  claim FreeLists.is_buddy_free.calls.size <= level_count(old @capacity)
+  claim FreeLists.remove_buddy.calls.size < level_count(old @capacity)
+    and FreeLists.push.calls.size <= 1
   claim never panics except [reject_stranger]
   claim terminates
   claim never allocates
@@ -247,6 +254,9 @@ fn halve_down_to(edit lists: FreeLists, wanted: Level) -> Position? {
     (old lists).has(found, position) and is_halved(old lists, lists, position, found, wanted, found)
   }
 
+  claim FreeLists.is_stocked.calls.size <= (old lists).top()
+  claim if result is none { FreeLists.is_stocked.calls.size < (old lists).top() }
+  claim FreeLists.pop.calls.size <= 1 and FreeLists.push_first.calls.size < (old lists).top()
   claim never panics
 
   found = try lists.lowest_stocked_above(wanted)
@@ -255,6 +265,7 @@ fn halve_down_to(edit lists: FreeLists, wanted: Level) -> Position? {
     invariant lists.total()
       == (old lists).total() - length_at(found) + length_at(level) - length_at(wanted)
     invariant is_halved(old lists, lists, position, found, wanted, level)
+    invariant FreeLists.push_first.calls.size == level - wanted
 
     proof halves_are_blocks(lists.top(), found, position, level)
     lists.push_first(level, position + length_at(level))

@@ -108,6 +108,7 @@ pub fn FreeLists.is_stocked(self, level: Level) -> Bool {
 pub fn FreeLists.lowest_stocked_above(self, level: Level) -> Level? {
   claim if result is some(found) { level < found <= @top() and @is_stocked(found) }
   claim every other in level + 1..(result else @top() + 1) { not @is_stocked(other) }
+  claim FreeLists.is_stocked.calls.size < @top()
 
   for candidate in level + 1..=@top() {
     if @is_stocked(candidate) { return candidate }
