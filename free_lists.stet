@@ -177,7 +177,6 @@ pub fn FreeLists.push_first(edit self, level: Level, position: Position) {
   claim is_added(old self, self, level, position)
   claim never panics
 
-  proof list_is_held(self, level)
   link = @link_to(position)
   @entries[pair_of(level, link)] = Entry { next: end, back: pair_bit }
   @fronts[level] = link

@@ -16,8 +16,6 @@ proof fn taking_leaves_others(
   claim is_free(live + [region_at(level, position)], top, other, at)
     == (is_free(live, top, other, at) and (other != level or at != position))
 
-  unfold is_free(live, top, level, position)
-  unfold is_free(live, top, other, at)
   if is_block(top, other, at) {
     if level < top { buddies_are_halves(top, level, position) }
     if other <= level { blocks_nest(top, other, at, level, position) }
@@ -48,7 +46,6 @@ proof fn halving_frees_buddy(
     == (is_free(live + [parent], top, other, at)
       or (other == level and at == buddy_of(level, position)))
 
-  unfold is_free(live + [parent], top, other, at)
   buddies_are_halves(top, level, position)
   family_are_blocks(top, level, position)
   spec start = parent_of(level, position)
@@ -87,7 +84,6 @@ proof fn halving_frees_uppers(
       or (wanted <= other < found and at == position + length_at(other)))
 
   if wanted < found {
-    halves_are_blocks(top, found, position, wanted)
     buddies_are_halves(top, wanted, position)
     halving_frees_buddy(live, top, wanted, position, other, at)
     halving_frees_uppers(live, top, found, position, wanted + 1, other, at)
@@ -171,6 +167,8 @@ pub proof fn merging_is_exact(
 
     // The block in hand isn't free, so the half that was listed is its buddy.
     prove not is_free(held, top, level, position)
+
+    // No live block touches either half, so none touches their parent.
     prove is_free(held, top, level, buddy)
     prove region_at(level + 1, parent).is_clear_of(live)
     spec merged = live + [region_at(level + 1, parent)]
