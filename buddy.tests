@@ -1,4 +1,6 @@
 import random
+import sim
+import tasks
 import ./free_lists { has_same_table, largest_lists }
 import ./model { Model, Span }
 import ./plain { PlainAllocator }
@@ -108,6 +110,19 @@ test "the whole memory comes back, whatever was listed before" {
     allocator.free(block)
     expect allocator.listed_blocks() == [Span { offset: 0, size: allocator.capacity }]
   }
+}
+
+test "a block from the last song's allocator can't free a sound of this song's" {
+  sim.allow_panics(1)
+  expect tasks.isolated(() => {
+    var allocator = Allocator.new(1024)
+    last_hit = allocator.allocate(256)
+
+    allocator = Allocator.new(1024)
+    playing = allocator.allocate(256)
+    allocator.free(last_hit)
+    (playing.offset, allocator.allocate(256).offset)
+  }) fails tasks.StopReport { .. }
 }
 
 expect "{NoRoom { requested: 600, largest_free: 512 }}"
