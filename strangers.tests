@@ -1,0 +1,74 @@
+// With several allocators about, each has to take back its own blocks and no other's. That goes for
+// any sizes and offsets, and for an allocator that has replaced the one that a block came from.
+
+import sim
+import tasks
+import ./buddy { Allocator, Block }
+
+type Slot = Int where 0 <= it <= 2
+
+// Sizes are from 256 bytes to 4 KiB, so different allocators often hand out the same offsets.
+type Doublings = Int where 0 <= it <= 4
+type Step = load(Slot, Doublings) | drop(u8) | replace(Slot, Doublings)
+
+// `maker` is the position in `Rack.allocators` of the one that the block came from.
+data Sound { block: Block, maker: Size }
+
+// Three slots, each with a memory. A replaced allocator is dropped, but its blocks are kept.
+data Rack { allocators: List<Allocator?>, in_slot: [Size; 3], sounds: List<Sound> = [] }
+
+fn Rack.after(steps: [Step]) -> Rack {
+  var rack = Rack { allocators: List.filled_by(3, _ => Allocator.new(4096)), in_slot: [0, 1, 2] }
+  for step in steps {
+    match step {
+      :load(slot, doublings) => {
+        maker = rack.in_slot[slot]
+        block = rack.allocator(maker).allocate(256 << doublings) catch _ { continue }
+        rack.sounds.push(Sound { block, maker })
+      }
+      :drop(pick) => if rack.sounds.size > 0 {
+        index = Int(pick) % rack.sounds.size
+        maker = rack.sounds[index].maker
+        if rack.in_slot.has(maker) { rack.give_back(index, maker) }
+      }
+      :replace(slot, doublings) => {
+        rack.allocators[rack.in_slot[slot]] = none
+        rack.in_slot[slot] = rack.allocators.size
+        rack.allocators.push(Allocator.new(256 << doublings))
+      }
+    }
+  }
+
+  rack
+}
+
+fn Rack.allocator(self, number: Size) -> edit Allocator {
+  @allocators[number] else panic("that allocator was replaced")
+}
+
+fn Rack.give_back(edit self, index: Size, taker: Size) {
+  sound = @sounds.remove(index)
+  @allocator(taker).free(take sound.block)
+}
+
+// A panic would lose the rack, so each try sets up its own.
+fn is_taken(steps: [Step], index: Size, taker: Size) -> Bool {
+  tasks.isolated(() => {
+    var rack = Rack.after(steps)
+    rack.give_back(index, taker)
+  }) catch tasks.StopReport(_) {
+    return false
+  }
+
+  true
+}
+
+test "an allocator takes back just the blocks that it handed out" (steps: List<Step>) {
+  sim.allow_panics(1000)
+  rack = Rack.after(steps)
+  for index, sound in rack.sounds {
+    for taker in rack.in_slot {
+      expect is_taken(steps, index, taker) == (taker == sound.maker)
+    }
+  }
+}
