@@ -2,10 +2,11 @@
 
 ## Open questions
 - **Should a block go back as two plain numbers?** SPEC.md says that callers give each block back once, along with its size. One bit per pair can't tell a second return, or a wrong size, from a good one, and either would corrupt the memory. So the offset and the size travel together in a `Block`, which can't be copied, changed or made up.
+- **May the package use `Random`?** A block that went back to the wrong allocator would put two sounds in the same bytes, so each allocator draws a number to mark its blocks with, and `free` panics on any other. Importers have to grant that, and the check adds about 6% to a call. Without `Random`, callers would have to number their allocators themselves.
 - **Are there keyboards whose memory isn't a power of two, such as 48 MiB?** It could never be "one whole block", so it's refused.
 
 ## What must always hold
-1. No two loaded sounds share a byte, and none reaches outside the memory.
+1. No two loaded sounds share a byte, and none reaches outside the memory. Rather than take another allocator's block, `free` panics.
 2. Loading or dropping a sound never moves or changes another.
 3. A sound gets all the room it asked for, and is refused only when no free block is large enough.
 4. A refusal changes nothing.

@@ -1,7 +1,7 @@
 # buddy
 A binary buddy allocator that shares a sampling keyboard's fixed sound memory among short hits and long loops. It hands out offsets to blocks whose sizes are powers of two, and never moves a block. You keep the memory itself: the allocator never sees it, so it can't disturb a sound.
 
-Add it to your project with `stet add PATH_TO_THIS_FOLDER keyboard/buddy`.
+Add it to your project with `stet add PATH_TO_THIS_FOLDER keyboard/buddy`. Then put the line `  may use Random` below its entry in your package.stet, since each allocator draws a number to know its own blocks by.
 
 ```stet
 import keyboard/buddy { Allocator }
@@ -27,11 +27,11 @@ fn main() {
 |-|-|
 | `Allocator.new(capacity)` | Starts with all of the memory free. Fails with `BadCapacity` unless that's a power of two from 256 bytes to 512 GiB. |
 | `allocate(size)` | Returns a `Block`, with its `offset` and `size`, or fails with `NoRoom`. The size is rounded up to a power of two, and to at least 256. A negative size panics. |
-| `free(block)` | Takes the block back, and merges it with its free buddies. |
+| `free(block)` | Takes the block back, and merges it with its free buddies. Another allocator's block panics. |
 | `largest_free()` | The size of the largest free block, or 0 if there's none. |
 | `free_bytes`, `capacity` | The total size of the free blocks, and of the memory. |
 
-A `Block` can't be copied, changed or made up, so returning one twice or with the wrong size doesn't compile. Two things are up to you. A block that you never free stays in use. And if you have several allocators, each block has to go back to the one that it came from: a stranger's block panics if it's out of range, but otherwise may lead to two sounds getting the same bytes. Blocks aren't cleared between sounds.
+A `Block` can't be copied, changed or made up, so returning one twice or with the wrong size doesn't compile. Two things are up to you. A block that you never free stays in use. And each block has to go back to the allocator that it came from, or `free` panics, so if you replace an allocator, don't give its blocks to the new one. Blocks aren't cleared between sounds.
 
 demo/main.stet is a small keyboard that swaps sounds while a loop plays. To run it: `stet build demo/main.stet -o tmp/demo && tmp/demo`.
 
@@ -44,8 +44,8 @@ Most calls neither halve nor merge, and those run no loop. The rest, and `larges
 
 | Load | Calls | Total | Mean for a call |
 |-|-:|-:|-:|
-| A made-up performance of 4,700 songs, in nearly full memory | 504 million | 2.3 s | 4.5 ns |
-| Filling it with the smallest blocks, and dropping them at random | 10 million | 0.16 s | 15 ns |
+| A made-up performance of 4,700 songs, in nearly full memory | 504 million | 2.5 s | 4.9 ns |
+| Filling it with the smallest blocks, and dropping them at random | 10 million | 0.18 s | 17 ns |
 | Halving or merging at every level, in every call | 10 million | 0.5 s | 50 ns |
 
 ## What's proved
@@ -59,7 +59,7 @@ These hold for every capacity up to 512 GiB, and any order of calls.
 - The compiler also checks that `allocate` and `free` don't use the heap.
 - The table's links and bits always form proper lists, and each edit of a list gets what it relies on, such as a clear bit or an empty list.
 
-These hold as long as each block goes back to the allocator that it came from. Nothing proves that your program does so.
+These hold as long as each block goes back to the allocator that it came from. `free` checks that on every call, by a random number of 63 bits that each block carries, and is proved to take no block with another number.
 - Live blocks never overlap.
 - No room is lost. `free_bytes` is the capacity less the live blocks, and `largest_free()` is the size of the largest aligned block that would fit between them. So a request is refused only if no such block would hold it.
 - Free buddies always merge, so the memory is one whole block again once everything is dropped.
@@ -73,7 +73,7 @@ To read the claims, start with proved.stet, which plays any performance through 
 - Which free block a request gets: the lower part of the smallest that holds it, and of those the one that became free last.
 - No step walks a list. test/long_lists.stet makes each kind of call beside a list of millions of blocks, and gives up if that's slow.
 - The whole table is mapped in `Allocator.new`. test/mapped_table.stet counts page faults, on Linux. The pages aren't locked, so a system that swaps could still take them away.
-- A stranger's block panics if it's out of range (test/stranger_block.stet). That's checked on every call of `free`.
+- Different allocators draw different numbers, so that a stranger's block panics (strangers.tests). That's a matter of chance, and needs a working `Random`. If two did draw the same, a block that's out of range would still panic (test/stranger_block.stet), but any other could lead to two sounds getting the same bytes.
 - What `NoRoom` and `BadCapacity` hold, and their messages.
 
 The tests compare the lists and bits with a model (model.tests) after every call, on generated runs and in every reachable state of a memory of eight smallest blocks. There, through a whole song and in a memory of 512 GiB, each answer also has to be exactly that of a plain allocator (plain.tests). The tests of that memory reserve 16 GiB for its table, but touch only a few pages. test/full_performance.stet checks each load, drop and refusal of 100 songs against a map of which sound is where. Times are measured, and not proved.

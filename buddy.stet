@@ -27,12 +27,16 @@ pub const smallest_block = 1 << smallest_block_bits
 // The size of the largest memory in bytes, 512 GiB, which is all that 32-bit links can reach.
 pub const max_capacity = smallest_block * max_length
 
+// Tells one allocator from another. It's drawn at random, since there are no globals to count in.
+type Mark = Int
+
 // The bytes from `offset` up to `offset + size`, which belong to whoever holds this value. The size
 // is a power of two, and the offset is a multiple of it.
 //
-// A pair's bit can't tell if a block comes back twice, or with the wrong size. So a Block can't be
-// copied or changed, and only `allocate` makes one. If it's never given to `free`, it stays in use.
-pub unique type Block { pub readonly offset: Size, pub readonly size: Size }
+// A pair's bit can't tell if a block comes back twice, with the wrong size or to the wrong
+// allocator. So a Block can't be copied or changed, and only `allocate` makes one, with its
+// allocator's mark. If it's never given to `free`, it stays in use.
+pub unique type Block { pub readonly offset: Size, pub readonly size: Size, mark: Mark }
   where size >= smallest_block
   claim @size.is_power_of_two() and @offset % @size == 0
 
@@ -45,9 +49,11 @@ pub unique type Allocator {
   // The total size of the free blocks. One request can get at most `largest_free()` of it.
   pub readonly free_bytes: Size,
   lists: FreeLists,
+  mark: Mark,
   // The blocks that have been handed out, and haven't come back.
   pub readonly live: ProofOnly<List<Region>> = proof_only([]),
-  // False once `free` has been given a block that wasn't live, which has to be another allocator's.
+  // False once `free` has taken a block that wasn't live. That has to be from another allocator,
+  // which drew the same mark.
   pub readonly is_used_properly: ProofOnly<Bool> = proof_only(true),
 } where capacity == lists.length() * smallest_block and smallest_block <= capacity <= max_capacity
   claim @capacity == size_at(@lists.top())
@@ -70,6 +76,8 @@ pub spec fn Allocator.has_room(self, offset: Size, size: Size) -> Bool {
     and offset + size <= @capacity
     and Region { offset, size }.is_clear_of(@live)
 }
+
+pub spec fn Allocator.has_marked(self, block: Block) -> Bool { block.mark == @mark }
 
 // The number of block sizes in a memory, from 256 bytes up to all of it.
 spec fn level_count(capacity: Size) -> Int { (capacity / 256).bit_width() }
@@ -94,8 +102,8 @@ NoRoom is Shown {
 }
 
 // Returns an allocator for a memory of `capacity` bytes, all of them free. This is the only call
-// that uses the heap, so make it before the music starts.
-pub fn Allocator.new(capacity: Int) -> Allocator fails BadCapacity {
+// that uses the heap or Random, so make it before the music starts.
+pub fn Allocator.new(capacity: Int) -> Allocator fails BadCapacity uses Random {
   claim succeeds == (256 <= capacity <= 1 << 39 and capacity.is_power_of_two())
   claim if succeeds {
     result.capacity == capacity
@@ -114,7 +122,7 @@ pub fn Allocator.new(capacity: Int) -> Allocator fails BadCapacity {
   var lists = FreeLists.new(top)
   lists.push(top, 0)
   proof whole_is_exact(lists)
-  Allocator { capacity, free_bytes: capacity, lists }
+  Allocator { capacity, free_bytes: capacity, lists, mark: Random.below(Int.max_value()) }
 }
 
 // Returns the size of the largest free block, or 0 if the memory is full.
@@ -164,6 +172,7 @@ pub inline fn Allocator.allocate(edit self, size: Int) -> Block fails NoRoom {
 
   claim if succeeds { result.size == 256 or result.size < 2 * size }
   claim if succeeds { result.offset + result.size <= @capacity }
+  claim if succeeds { @has_marked(result) }
   claim if succeeds { @live == old @live + [result.region()] }
   claim @is_used_properly == old @is_used_properly and @capacity == old @capacity
   claim if succeeds { @free_bytes == old @free_bytes - result.size }
@@ -189,7 +198,7 @@ pub inline fn Allocator.allocate(edit self, size: Int) -> Block fails NoRoom {
 
   proof cutting_is_exact(old @lists, @lists, @live, position, found, wanted)
   proof block_in_bytes(@lists.top(), wanted, position)
-  block = Block { offset: position * smallest_block, size: size_at(wanted) }
+  block = Block { offset: position * smallest_block, size: size_at(wanted), mark: @mark }
   if @free_bytes < block.size { panic("more is listed than is free") }
   @free_bytes -= block.size
   @live = proof_only(@live + [block.region()])
@@ -197,8 +206,11 @@ pub inline fn Allocator.allocate(edit self, size: Int) -> Block fails NoRoom {
 }
 
 // Takes back a block that this allocator handed out, and merges it with its buddy for as long as
-// that's free too.
+// that's free too. Panics if the block is another allocator's.
 pub inline fn Allocator.free(edit self, take block: Block) {
+  // It never returns for a block that has another mark.
+  claim (old self).has_marked(block)
+
   // The room that comes back can be used at once.
   claim @largest_free() >= old block.size
   claim @free_bytes == old @free_bytes + old block.size
@@ -215,7 +227,10 @@ pub inline fn Allocator.free(edit self, take block: Block) {
   claim never allocates
   claim never frees
 
-  Block { offset, size } = take block
+  Block { offset, size, mark } = take block
+  if mark != @mark { reject_stranger() }
+
+  // Two allocators could draw the same mark, and even then the table has to stay in order.
   if offset >= @capacity or @free_bytes + size > @capacity { reject_stranger() }
 
   proof block_in_levels(@lists.top(), offset, size)

@@ -167,7 +167,7 @@ fn Trial.load(edit self, size: Int) {
 
 fn Trial.drop(edit self, index: Int) {
   Span { offset, size } = @model.live.remove(index)
-  @allocator.free(Block { offset, size })
+  @allocator.free(Block { offset, size, mark: @allocator.mark })
   @plain.free(Span { offset, size })
   @compare()
 }
@@ -197,7 +197,7 @@ fn Trial.compare(self) {
 }
 
 fn Allocator.twin(self) -> Allocator {
-  Allocator { capacity: @capacity, free_bytes: @free_bytes, lists: @lists }
+  Allocator { capacity: @capacity, free_bytes: @free_bytes, lists: @lists, mark: @mark }
 }
 
 // Returns what's on the free lists, in the order that requests would take it.
@@ -269,7 +269,7 @@ test "every call agrees with the model, in every state of a memory of eight smal
 test "the largest memory gives the same blocks as the plain allocator" (seed: u32) {
   var lists = largest_lists(), plain = PlainAllocator.new(max_capacity), rng = random.new(seed)
   lists.push(lists.top(), 0)
-  var allocator = Allocator { capacity: max_capacity, free_bytes: max_capacity, lists }
+  var allocator = Allocator { capacity: max_capacity, free_bytes: max_capacity, lists, mark: 1 }
 
   // Each block is half of what's left, so the last one has the highest link that there is.
   var blocks = List<Block>()

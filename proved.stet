@@ -53,6 +53,7 @@ pub fn perform(capacity: Int, cues: [Cue]) fails BadCapacity {
 // A live block is never taken for a stranger's.
 pub fn free_live(edit allocator: Allocator, take block: Block) {
   proved require allocator.is_used_properly and allocator.live.has(block.region())
+  proved require allocator.has_marked(block)
   claim never panics
 
   proof {
@@ -68,5 +69,7 @@ pub fn free_live(edit allocator: Allocator, take block: Block) {
 spec fn holds_all(allocator: Allocator, loaded: [Block]) -> Bool {
   allocator.is_used_properly
     and allocator.live.size == loaded.size
-    and every index, block in loaded { allocator.live[index] == block.region() }
+    and every index, block in loaded {
+      allocator.live[index] == block.region() and allocator.has_marked(block)
+    }
 }

@@ -1,6 +1,7 @@
 // With several allocators about, each has to take back its own blocks and no other's. That goes for
 // any sizes and offsets, and for an allocator that has replaced the one that a block came from.
 
+import clock { FakeRandom }
 import sim
 import tasks
 import ./buddy { Allocator, Block }
@@ -63,12 +64,16 @@ fn is_taken(steps: [Step], index: Size, taker: Size) -> Bool {
   true
 }
 
-test "an allocator takes back just the blocks that it handed out" (steps: List<Step>) {
+test "an allocator takes back just the blocks that it handed out" (steps: List<Step>, seed: u64) {
   sim.allow_panics(1000)
-  rack = Rack.after(steps)
-  for index, sound in rack.sounds {
-    for taker in rack.in_slot {
-      expect is_taken(steps, index, taker) == (taker == sound.maker)
+
+  // Generated answers would repeat, which test/stranger_block.stet covers.
+  with Random = FakeRandom { seed } {
+    rack = Rack.after(steps)
+    for index, sound in rack.sounds {
+      for taker in rack.in_slot {
+        expect is_taken(steps, index, taker) == (taker == sound.maker)
+      }
     }
   }
 }

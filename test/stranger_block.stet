@@ -1,7 +1,15 @@
-// A block from another allocator has to panic if it's out of range.
+// A block from another allocator has to panic. If it's out of range, it has to even where both
+// allocators drew the same random number.
 
 import buddy { Allocator }
 import tasks
+
+type StuckRandom {}
+
+StuckRandom is Random {
+  fn below(self, _n: Int) -> Int { 0 }
+  fn bytes(self, n: Int) -> List<u8> { List.filled(n, u8(0)) }
+}
 
 // Takes one or two blocks from a large memory, and frees the last into a full one of 1 KiB.
 fn free_stranger(first_size: Int, second_size: Int) -> Int {
@@ -21,7 +29,13 @@ fn panics(first_size: Int, second_size: Int) -> Bool {
 }
 
 fn main() {
-  if not panics(1024, 1024) { panic("a block that starts past the end was taken") }
-  if not panics(0, 2048) { panic("a block that's larger than the memory was taken") }
-  if panics(512, 512) { panic("a block that's in range was refused") }
+  if not panics(512, 512) { panic("a stranger's block was taken") }
+
+  with Random = StuckRandom {} {
+    if not panics(1024, 1024) { panic("a block that starts past the end was taken") }
+    if not panics(0, 2048) { panic("a block that's larger than the memory was taken") }
+    if panics(512, 512) {
+      panic("a block that's in range, and has the same mark, was refused")
+    }
+  }
 }
