@@ -74,6 +74,7 @@ To read the claims, start with proved.stet, which plays any performance through 
 - No step walks a list. test/long_lists.stet makes each kind of call beside a list of millions of blocks, and gives up if that's slow.
 - The whole table is mapped in `Allocator.new`. test/mapped_table.stet counts page faults, on Linux. The pages aren't locked, so a system that swaps could still take them away.
 - Different allocators draw different numbers, so that a stranger's block panics (strangers.tests). That's a matter of chance, and needs a working `Random`. If two did draw the same, a block that's out of range would still panic (test/stranger_block.stet), but any other could lead to two sounds getting the same bytes.
+- A block can't be copied, changed or made up, and an allocator can't be copied. The proofs rely on that, and test/misuse.sh has the compiler refuse each of them.
 - What `NoRoom` and `BadCapacity` hold, and their messages.
 
 The tests compare the lists and bits with a model (model.tests) after every call, on generated runs and in every reachable state of a memory of eight smallest blocks. There, through a whole song and in a memory of 512 GiB, each answer also has to be exactly that of a plain allocator (plain.tests). The tests of that memory reserve 16 GiB for its table, but touch only a few pages. test/full_performance.stet checks each load, drop and refusal of 100 songs against a map of which sound is where. Times are measured, and not proved.
