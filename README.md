@@ -65,7 +65,7 @@ These hold as long as each block goes back to the allocator that it came from. `
 - Free buddies always merge, so the memory is one whole block again once everything is dropped.
 - `free` never panics.
 
-The proofs say nothing about the sound memory, which the allocator never sees, so keeping each sound inside its block is up to you. Nor do they cover the heap running out in `Allocator.new`.
+The proofs say nothing about the sound memory, which the allocator never sees, so keeping each sound inside its block is up to you. Nor do they cover the heap running out in `Allocator.new`, which stops the program.
 
 To read the claims, start with proved.stet, which plays any performance through the public calls. buddy.stet has the claims of each call, regions.stet says what a free block is, and proofs/ has the lemmas. Your own `stet prove` repeats some of these proofs, which takes about 20 s the first time.
 

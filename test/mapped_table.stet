@@ -5,7 +5,6 @@ import buddy { Allocator, Block, smallest_block }
 import io
 
 // The table has 32 MiB, which is too much for the heap to find among pages that it has used before.
-// already.
 const capacity = 1 << 30
 const block_count = capacity / smallest_block
 
