@@ -138,6 +138,22 @@ pub inline fn FreeLists.is_buddy_free(self, level: Level, position: Position) ->
   (@entries[pair_of(level, @link_to(position))].back & pair_bit) != 0
 }
 
+// Says whether this very block is listed. The bit only says that one half of its pair is, but the
+// link that leads to that half has its whole position.
+pub fn FreeLists.is_listed(self, level: Level, position: Position) -> Bool {
+  proved require is_block(@top(), level, position) and level < @top()
+  claim result == @has(level, position)
+  claim never panics
+
+  link = @link_to(position)
+  pair = pair_of(level, link)
+  back = @entries[pair].back
+  if (back & pair_bit) == 0 { return false }
+
+  front = @fronts[level]
+  link == if pair_of(level, front) == pair { front } else { @entries[pair_of(level, back)].next }
+}
+
 // `after` has all of `before`'s blocks, and this one more.
 pub spec fn is_added(before: FreeLists, after: FreeLists, level: Level, position: Int) -> Bool {
   after.length() == before.length()

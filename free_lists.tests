@@ -97,6 +97,20 @@ test "two buddies flip the same bit" {
   expect not lists.is_buddy_free(level, buddy) and not lists.is_buddy_free(level, block)
 }
 
+test "a listed block is told from its buddy, wherever it is in the list" {
+  var lists = FreeLists.new(6)
+  level = each(1, 2, 3)
+  length = length_at(level)
+  for pair in [2, 0, 3] { lists.push(level, (2 * pair + each(0, 1)) * length) }
+
+  // This leaves the front block with a link back that's out of date.
+  if each(false, true) { _ = lists.pop(level) }
+
+  for position in 0..32 by length {
+    expect lists.is_listed(level, position) == listed(lists, level).has(position)
+  }
+}
+
 test "every pair has a bit of its own, and no entry is spare" {
   var lists = FreeLists.new(9)
   for level in 1..=9 {
@@ -118,6 +132,10 @@ test "the largest memory's last block can be anywhere in a list, and so can the 
   lists.push_first(level, order[2])
   for position in [order[1], order[0]] { lists.push(level, position) }
   expect listed(lists, level) == order
+  for position in order {
+    expect lists.is_listed(level, position)
+    expect not lists.is_listed(level, position ^ length_at(level))
+  }
 
   leaving = each(0, middle, last)
   lists.remove_buddy(level, leaving ^ length_at(level))
