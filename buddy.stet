@@ -14,7 +14,7 @@ import ./regions {
   listing_is_exact, live_is_in_hand, merging_is_exact, region_at, whole_is_exact,
 }
 
-part proofs/units, proofs/room
+part stretches, proofs/units, proofs/room
 
 // A stretch of the memory, for claims to speak of.
 pub type Region = regions.Region
@@ -252,6 +252,18 @@ pub inline fn Allocator.free(edit self, take block: Block) {
     @lists.push(level, position)
     proof listing_is_exact(old @lists, @lists, @live, level, position)
   }
+}
+
+// Returns the largest size that a block could have now, which runs from its offset to the next live
+// block, or else to the end of the memory. Panics if the block is another allocator's.
+pub fn Allocator.reach(self, block: Block) -> Size {
+  @check_owner(block)
+  end_of_free(@lists, (block.offset + block.size) / smallest_block) * smallest_block - block.offset
+}
+
+// Two allocators could draw the same mark, so this checks the range too.
+fn Allocator.check_owner(self, block: Block) {
+  if block.mark != @mark or block.offset + block.size > @capacity { reject_stranger() }
 }
 
 // Takes the smallest free block above a level, and halves it down to that level, leaving each upper

@@ -125,6 +125,18 @@ test "a block from the last song's allocator can't free a sound of this song's" 
   }) fails tasks.StopReport { .. }
 }
 
+test "a block reaches to the next live one, or else to the end of the memory" {
+  var allocator = Allocator.new(4096)
+  (first, second) = (allocator.allocate(256), allocator.allocate(256))
+  expect allocator.reach(first) == 256 and allocator.reach(second) == 3840
+
+  // The free blocks between them get larger, and then smaller.
+  var rest = List.filled_by(14, _ => allocator.allocate(256))
+  last = rest.remove(13)
+  for block in take rest { allocator.free(block) }
+  expect allocator.reach(second) == 3584 and allocator.reach(last) == 256
+}
+
 expect "{NoRoom { requested: 600, largest_free: 512 }}"
   == "no room for 600 bytes: the largest free block has 512"
 
@@ -166,10 +178,14 @@ fn Trial.load(edit self, size: Int) {
 }
 
 fn Trial.drop(edit self, index: Int) {
-  Span { offset, size } = @model.live.remove(index)
-  @allocator.free(Block { offset, size, mark: @allocator.mark })
-  @plain.free(Span { offset, size })
+  span = @model.live.remove(index)
+  @allocator.free(@block_of(span))
+  @plain.free(span)
   @compare()
+}
+
+fn Trial.block_of(self, span: Span) -> Block {
+  Block { offset: span.offset, size: span.size, mark: @allocator.mark }
 }
 
 fn Trial.compare(self) {
@@ -179,6 +195,9 @@ fn Trial.compare(self) {
   expect listed == @plain.free_blocks.reversed().sorted_by(span => span.size)
   expect @allocator.free_bytes == free.sum(span => span.size)
   expect @allocator.largest_free() == (free.map(span => span.size).max() else 0)
+  for span in @model.live {
+    expect @allocator.reach(@block_of(span)) == @model.reach(span)
+  }
 
   // Each free block's bit is set, and taking them all leaves no bit. The whole memory has no pair.
   var lists = @allocator.lists

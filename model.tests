@@ -37,3 +37,9 @@ pub fn Model.answers(self, request: Int) -> List<Span> {
     .filter(block => block.size == best.size)
     .map(block => Span { offset: block.offset, size })
 }
+
+// Returns the distance from a live block's offset to the next one, or to the end of the memory.
+pub fn Model.reach(self, block: Span) -> Int {
+  later = @live.map(other => other.offset).filter(offset => offset > block.offset)
+  (later.min() else @capacity) - block.offset
+}
