@@ -30,15 +30,15 @@ pub const max_capacity = smallest_block * max_length
 // Tells one allocator from another. It's drawn at random, since there are no globals to count in.
 type Mark = Int
 
-// The bytes from `offset` up to `offset + size`, which belong to whoever holds this value. The size
-// is a power of two, and the offset is a multiple of it.
+// The bytes from `offset` up to `offset + size`, which belong to whoever holds this value. Until
+// it's resized, the size is a power of two, and the offset is a multiple of it.
 //
 // A pair's bit can't tell if a block comes back twice, with the wrong size or to the wrong
-// allocator. So a Block can't be copied or changed, and only `allocate` makes one, with its
-// allocator's mark. If it's never given to `free`, it stays in use.
+// allocator. So a Block can't be copied, only `resize` changes one, and only `allocate` makes one,
+// with its allocator's mark. If it's never given to `free`, it stays in use.
 pub unique type Block { pub readonly offset: Size, pub readonly size: Size, mark: Mark }
   where size >= smallest_block
-  claim @size.is_power_of_two() and @offset % @size == 0
+  claim @size % smallest_block == 0 and @offset % smallest_block == 0
 
 pub spec fn Block.region(self) -> Region { Region { offset: @offset, size: @size } }
 
@@ -98,6 +98,16 @@ pub data NoRoom { requested: Int, largest_free: Size }
 NoRoom is Shown {
   fn text(self) -> Text {
     "no room for {@requested} bytes: the largest free block has {@largest_free}"
+  }
+}
+
+// A block can't grow that far, because of another block or the end of the memory. Both sizes are in
+// bytes.
+pub data OutOfReach { requested: Int, reach: Size }
+
+OutOfReach is Shown {
+  fn text(self) -> Text {
+    "no room to grow to {@requested} bytes: the block can reach only {@reach}"
   }
 }
 
@@ -229,6 +239,10 @@ pub inline fn Allocator.free(edit self, take block: Block) {
 
   Block { offset, size, mark } = take block
   if mark != @mark { reject_stranger() }
+  if not is_aligned(offset, size) {
+    @free_resized(offset, size)
+    return
+  }
 
   // Two allocators could draw the same mark, and even then the table has to stay in order.
   if offset >= @capacity or @free_bytes + size > @capacity { reject_stranger() }
@@ -252,6 +266,43 @@ pub inline fn Allocator.free(edit self, take block: Block) {
     @lists.push(level, position)
     proof listing_is_exact(old @lists, @lists, @live, level, position)
   }
+}
+
+// Frees a block that has to go back in pieces.
+fn Allocator.free_resized(edit self, offset: Size, size: Size) {
+  if offset + size > @capacity or @free_bytes + size > @capacity { reject_stranger() }
+  change_stretch(edit @lists, :freed, offset / smallest_block, (offset + size) / smallest_block)
+  @free_bytes += size
+}
+
+// Trims a block or grows it, where it lies, to the smallest multiple of `smallest_block` that holds
+// `size` bytes. Fails if that's more than its reach. Panics if the block is another allocator's.
+pub fn Allocator.resize(edit self, edit block: Block, size: Int) fails OutOfReach {
+  require size >= 0
+
+  @check_owner(block)
+
+  // A reach is a multiple of the smallest block, so this can come before a rounding that might
+  // overflow.
+  if size > block.size {
+    reach = @reach(block)
+    if size > reach { fail OutOfReach { requested: size, reach } }
+  }
+
+  new_size = max(size, 1).round_up(smallest_block)
+  free_bytes = @free_bytes + block.size - new_size
+  if not (0 <= free_bytes <= @capacity) { reject_stranger() }
+
+  old_end = (block.offset + block.size) / smallest_block
+  new_end = (block.offset + new_size) / smallest_block
+  if new_end < old_end {
+    change_stretch(edit @lists, :freed, new_end, old_end)
+  } else if new_end > old_end {
+    change_stretch(edit @lists, :taken, old_end, new_end)
+  }
+
+  @free_bytes = free_bytes
+  block.size = new_size
 }
 
 // Returns the largest size that a block could have now, which runs from its offset to the next live
@@ -351,6 +402,10 @@ fn reject_stranger() -> never { panic("the block is from another allocator") }
 fn Allocator.no_room(self, requested: Int) -> NoRoom {
   NoRoom { requested, largest_free: @largest_free() }
 }
+
+// Says whether the size is a power of two and the offset is a multiple of it, as `allocate` leaves
+// them.
+fn is_aligned(offset: Size, size: Size) -> Bool { (offset | size) & (size - 1) == 0 }
 
 // Returns the lowest level whose blocks hold `size` bytes.
 fn level_of(size: Int) -> Level {
