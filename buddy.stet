@@ -5,6 +5,7 @@
 
 pub module
 
+import hint
 import ./free_lists {
   FreeLists, Level, Position, buddy_of, family_are_blocks, halves_are_blocks, is_block, length_at,
   max_length, parent_of, whole_is_unlisted,
@@ -28,7 +29,7 @@ pub const smallest_block = 1 << smallest_block_bits
 pub const max_capacity = smallest_block * max_length
 
 // Tells one allocator from another. It's drawn at random, since there are no globals to count in.
-type Mark = Int
+type Mark = Int where it >= 0
 
 // The bytes from `offset` up to `offset + size`, which belong to whoever holds this value. Until
 // it's resized, the size is a power of two, and the offset is a multiple of it.
@@ -36,9 +37,13 @@ type Mark = Int
 // A pair's bit can't tell if a block comes back twice, with the wrong size or to the wrong
 // allocator. So a Block can't be copied, only `resize` changes one, and only `allocate` makes one,
 // with its allocator's mark. If it's never given to `free`, it stays in use.
-pub unique type Block { pub readonly offset: Size, pub readonly size: Size, mark: Mark }
+//
+// If resizing leaves a block unaligned, the bits of its mark are inverted. One comparison in `free`
+// then rules out both that and a stranger's block, so other blocks pay nothing for resizing.
+pub unique type Block { pub readonly offset: Size, pub readonly size: Size, mark: Int }
   where size >= smallest_block
   claim @size % smallest_block == 0 and @offset % smallest_block == 0
+  claim (@mark >= 0) == is_aligned(@offset, @size)
 
 pub spec fn Block.region(self) -> Region { Region { offset: @offset, size: @size } }
 
@@ -77,7 +82,9 @@ pub spec fn Allocator.has_room(self, offset: Size, size: Size) -> Bool {
     and Region { offset, size }.is_clear_of(@live)
 }
 
-pub spec fn Allocator.has_marked(self, block: Block) -> Bool { block.mark == @mark }
+pub spec fn Allocator.has_marked(self, block: Block) -> Bool {
+  block.mark == @mark or block.mark == ~@mark
+}
 
 // The number of block sizes in a memory, from 256 bytes up to all of it.
 spec fn level_count(capacity: Size) -> Int { (capacity / 256).bit_width() }
@@ -238,9 +245,9 @@ pub inline fn Allocator.free(edit self, take block: Block) {
   claim never frees
 
   Block { offset, size, mark } = take block
-  if mark != @mark { reject_stranger() }
-  if not is_aligned(offset, size) {
-    @free_resized(offset, size)
+  if mark != @mark {
+    hint.cold_path()
+    @free_unaligned(Block { offset, size, mark })
     return
   }
 
@@ -269,8 +276,10 @@ pub inline fn Allocator.free(edit self, take block: Block) {
 }
 
 // Frees a block that has to go back in pieces.
-fn Allocator.free_resized(edit self, offset: Size, size: Size) {
-  if offset + size > @capacity or @free_bytes + size > @capacity { reject_stranger() }
+fn Allocator.free_unaligned(edit self, take block: Block) {
+  @check_owner(block)
+  Block { offset, size, .. } = take block
+  if @free_bytes + size > @capacity { reject_stranger() }
   change_stretch(edit @lists, :freed, offset / smallest_block, (offset + size) / smallest_block)
   @free_bytes += size
 }
@@ -302,7 +311,11 @@ pub fn Allocator.resize(edit self, edit block: Block, size: Int) fails OutOfReac
   }
 
   @free_bytes = free_bytes
-  block.size = new_size
+  block = @block_at(block.offset, new_size)
+}
+
+fn Allocator.block_at(self, offset: Size, size: Size) -> Block {
+  Block { offset, size, mark: if is_aligned(offset, size) { @mark } else { ~@mark } }
 }
 
 // Returns the largest size that a block could have now, which runs from its offset to the next live
@@ -314,7 +327,8 @@ pub fn Allocator.reach(self, block: Block) -> Size {
 
 // Two allocators could draw the same mark, so this checks the range too.
 fn Allocator.check_owner(self, block: Block) {
-  if block.mark != @mark or block.offset + block.size > @capacity { reject_stranger() }
+  is_marked = block.mark == @mark or block.mark == ~@mark
+  if not is_marked or block.offset + block.size > @capacity { reject_stranger() }
 }
 
 // Takes the smallest free block above a level, and halves it down to that level, leaving each upper
@@ -405,7 +419,7 @@ fn Allocator.no_room(self, requested: Int) -> NoRoom {
 
 // Says whether the size is a power of two and the offset is a multiple of it, as `allocate` leaves
 // them.
-fn is_aligned(offset: Size, size: Size) -> Bool { (offset | size) & (size - 1) == 0 }
+fn is_aligned(offset: Size, size: Size) -> Bool { size.is_power_of_two() and offset % size == 0 }
 
 // Returns the lowest level whose blocks hold `size` bytes.
 fn level_of(size: Int) -> Level {

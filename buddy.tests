@@ -179,13 +179,9 @@ fn Trial.load(edit self, size: Int) {
 
 fn Trial.drop(edit self, index: Int) {
   span = @model.live.remove(index)
-  @allocator.free(@block_of(span))
+  @allocator.free(@allocator.block_at(span.offset, span.size))
   @plain.free(span)
   @compare()
-}
-
-fn Trial.block_of(self, span: Span) -> Block {
-  Block { offset: span.offset, size: span.size, mark: @allocator.mark }
 }
 
 fn Trial.compare(self) {
@@ -196,7 +192,7 @@ fn Trial.compare(self) {
   expect @allocator.free_bytes == free.sum(span => span.size)
   expect @allocator.largest_free() == (free.map(span => span.size).max() else 0)
   for span in @model.live {
-    expect @allocator.reach(@block_of(span)) == @model.reach(span)
+    expect @allocator.reach(@allocator.block_at(span.offset, span.size)) == @model.reach(span)
   }
 
   // Each free block's bit is set, and taking them all leaves no bit. The whole memory has no pair.

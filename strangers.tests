@@ -1,5 +1,6 @@
-// With several allocators about, each has to take back its own blocks and no other's. That goes for
-// any sizes and offsets, and for an allocator that has replaced the one that a block came from.
+// With several allocators about, each has to accept its own blocks and no other's. That goes for
+// any sizes and offsets, resized or not, and for an allocator that has replaced the one that a
+// block came from.
 
 import clock { FakeRandom }
 import sim
@@ -10,7 +11,8 @@ type Slot = Int where 0 <= it <= 2
 
 // Sizes are from 256 bytes to 4 KiB, so different allocators often hand out the same offsets.
 type Doublings = Int where 0 <= it <= 4
-type Step = load(Slot, Doublings) | drop(u8) | replace(Slot, Doublings)
+type Length = Int where 0 <= it <= 16
+type Step = load(Slot, Doublings) | drop(u8) | resize(u8, Length) | replace(Slot, Doublings)
 
 // `maker` is the position in `Rack.allocators` of the one that the block came from.
 data Sound { block: Block, maker: Size }
@@ -32,6 +34,11 @@ fn Rack.after(steps: [Step]) -> Rack {
         maker = rack.sounds[index].maker
         if rack.in_slot.has(maker) { rack.give_back(index, maker) }
       }
+      :resize(pick, length) => if rack.sounds.size > 0 {
+        index = Int(pick) % rack.sounds.size
+        maker = rack.sounds[index].maker
+        if rack.in_slot.has(maker) { rack.resize(index, maker, 256 * length) }
+      }
       :replace(slot, doublings) => {
         rack.allocators[rack.in_slot[slot]] = none
         rack.in_slot[slot] = rack.allocators.size
@@ -52,11 +59,25 @@ fn Rack.give_back(edit self, index: Size, taker: Size) {
   @allocator(taker).free(take sound.block)
 }
 
+// A refusal is an answer too, unlike a panic.
+fn Rack.resize(edit self, index: Size, taker: Size, size: Size) {
+  var sound = @sounds.remove(index)
+  @allocator(taker).resize(edit sound.block, size) catch _ {}
+  @sounds.insert(index, sound)
+}
+
+type Call = free | trim | grow | reach
+
 // A panic would lose the rack, so each try sets up its own.
-fn is_taken(steps: [Step], index: Size, taker: Size) -> Bool {
+fn is_taken(steps: [Step], index: Size, taker: Size, call: Call) -> Bool {
   tasks.isolated(() => {
     var rack = Rack.after(steps)
-    rack.give_back(index, taker)
+    match call {
+      :free => rack.give_back(index, taker)
+      :trim => rack.resize(index, taker, 0)
+      :grow => rack.resize(index, taker, 4096)
+      :reach => _ = rack.allocator(taker).reach(rack.sounds[index].block)
+    }
   }) catch tasks.StopReport(_) {
     return false
   }
@@ -66,13 +87,14 @@ fn is_taken(steps: [Step], index: Size, taker: Size) -> Bool {
 
 test "an allocator takes back just the blocks that it handed out" (steps: List<Step>, seed: u64) {
   sim.allow_panics(1000)
+  call = each(Call.all)
 
   // Generated answers would repeat, which test/stranger_block.stet covers.
   with Random = FakeRandom { seed } {
     rack = Rack.after(steps)
     for index, sound in rack.sounds {
       for taker in rack.in_slot {
-        expect is_taken(steps, index, taker) == (taker == sound.maker)
+        expect is_taken(steps, index, taker, call) == (taker == sound.maker)
       }
     }
   }
