@@ -179,9 +179,40 @@ fn Trial.load(edit self, size: Int) {
 
 fn Trial.drop(edit self, index: Int) {
   span = @model.live.remove(index)
+  before = @allocator.twin()
   @allocator.free(@allocator.block_at(span.offset, span.size))
   @plain.free(span)
   @compare()
+  @compare_order(before)
+}
+
+fn Trial.resize(edit self, index: Int, size: Int) {
+  span = @model.live[index]
+  answer = @model.resized(span, size)
+  expect @plain.resize(span, size) == answer
+  before = @allocator.twin()
+  var block = @allocator.block_at(span.offset, span.size)
+  @allocator.resize(edit block, size) catch refusal {
+    expect answer is none and refusal == OutOfReach { requested: size, reach: @model.reach(span) }
+    expect span == Span { offset: block.offset, size: block.size }
+    expect has_same_table(@allocator.lists, before.lists)
+    @compare()
+    return
+  }
+
+  expect answer == Span { offset: block.offset, size: block.size }
+  expect block.mark == @allocator.block_at(block.offset, block.size).mark
+  if block.size == span.size { expect has_same_table(@allocator.lists, before.lists) }
+  @model.live[index].size = block.size
+  @compare()
+  @compare_order(before)
+}
+
+// In each list, a call's new free blocks come first, from the lowest up. The rest keep their order.
+fn Trial.compare_order(self, before: Allocator) {
+  (earlier, free) = (before.listed_blocks(), @model.free_blocks())
+  order = free.filter(span => not earlier.has(span)) + earlier.filter(span => free.has(span))
+  expect @allocator.listed_blocks() == order.sorted_by(span => span.size)
 }
 
 fn Trial.compare(self) {
@@ -209,6 +240,10 @@ fn Trial.compare(self) {
       expect not lists.is_buddy_free(level, position)
     }
   }
+}
+
+fn Trial.twin(self) -> Trial {
+  Trial { allocator: @allocator.twin(), model: @model, plain: @plain }
 }
 
 fn Allocator.twin(self) -> Allocator {
@@ -259,7 +294,47 @@ test "a crowded memory agrees with the model" (seed: u32) {
   }
 }
 
-test "every call agrees with the model, in every state of a memory of eight smallest blocks" {
+// A resize picks a live block, and asks for a multiple of 256, or a byte less or more.
+type Length = Int where 0 <= it <= 70
+type ResizingStep = load(Length) | drop(u8) | resize(u8, Length, Nudge)
+
+test "any loads, drops and resizes agree with the model" (steps: List<ResizingStep>) {
+  capacity = each(256, 512, 1 << 14)
+  var trial = Trial.new(capacity)
+  for step in steps {
+    count = trial.model.live.size
+    match step {
+      :load(length) => trial.load(length * 64)
+      :drop(pick) => if count > 0 { trial.drop(Int(pick) % count) }
+      :resize(pick, length, nudge) => if count > 0 {
+        trial.resize(Int(pick) % count, max(length * 256 + nudge, 0))
+      }
+    }
+  }
+
+  while trial.model.live.size > 0 { trial.drop(0) }
+  expect trial.allocator.allocate(capacity).offset == 0
+}
+
+test "a crowded memory whose blocks are resized agrees with the model" (seed: u32) {
+  var trial = Trial.new(1 << 15), rng = random.new(seed)
+  for _ in 0..40 { trial.load(rng.below(1024)) }
+  for _ in 0..100 {
+    if trial.model.live.is_empty() or rng.chance(0.2) {
+      trial.load(rng.below(1024))
+      continue
+    }
+
+    // A few of the sizes are just out of reach.
+    index = rng.below(trial.model.live.size)
+    reach = trial.model.reach(trial.model.live[index])
+    if rng.chance(0.4) { trial.drop(index) } else { trial.resize(index, rng.below(reach + 100)) }
+  }
+}
+
+// Makes every call in every state that it can get a memory of eight smallest blocks into, where a
+// block can be resized to any of `new_sizes`. Returns how many layouts of live blocks there were.
+fn explore(new_sizes: [Int]) -> Int {
   var waiting: List<Trial> = [Trial.new(2048)]
   var seen = Set<(List<Span>, List<Span>)>(), layouts = Set<List<Span>>()
   sizes = [256, 512, 1024, 2048, 4096]
@@ -271,20 +346,42 @@ test "every call agrees with the model, in every state of a memory of eight smal
     layouts.add(layout)
 
     for call in 0..sizes.size + layout.size {
-      var next = Trial { allocator: trial.allocator.twin(), model: trial.model, plain: trial.plain }
+      var next = trial.twin()
       if call < sizes.size { next.load(sizes[call]) } else { next.drop(call - sizes.size) }
       waiting.push(next)
     }
+
+    for index in 0..layout.size {
+      for size in new_sizes {
+        var next = trial.twin()
+        next.resize(index, size)
+        waiting.push(next)
+      }
+    }
   }
 
+  layouts.size
+}
+
+test "every call agrees with the model, in every state of a memory of eight smallest blocks" {
   // A block is live, or else it's any layout of each half. From 2, that gives 5, 26 and then 677.
-  expect layouts.size == 677
+  expect explore([]) == 677
+}
+
+test "so does every call in the states that resizing can lead to" {
+  // Any runs of the eight can be live. From 2, that gives every other Fibonacci number.
+  expect explore(List.filled_by(9, index => (index + 1) * 256)) == 1597
+}
+
+fn largest_allocator() -> Allocator {
+  var lists = largest_lists()
+  lists.push(lists.top(), 0)
+  Allocator { capacity: max_capacity, free_bytes: max_capacity, lists, mark: 1 }
 }
 
 test "the largest memory gives the same blocks as the plain allocator" (seed: u32) {
-  var lists = largest_lists(), plain = PlainAllocator.new(max_capacity), rng = random.new(seed)
-  lists.push(lists.top(), 0)
-  var allocator = Allocator { capacity: max_capacity, free_bytes: max_capacity, lists, mark: 1 }
+  var allocator = largest_allocator(), plain = PlainAllocator.new(max_capacity)
+  var rng = random.new(seed)
 
   // Each block is half of what's left, so the last one has the highest link that there is.
   var blocks = List<Block>()
@@ -310,6 +407,40 @@ test "the largest memory gives the same blocks as the plain allocator" (seed: u3
       block = blocks.swap_remove(rng.below(blocks.size))
       plain.free(Span { offset: block.offset, size: block.size })
       allocator.free(block)
+    }
+  }
+
+  for block in take blocks { allocator.free(block) }
+  expect allocator.allocate(max_capacity).offset == 0
+}
+
+test "the largest memory resizes blocks as the plain allocator does" (seed: u32) {
+  var allocator = largest_allocator(), plain = PlainAllocator.new(max_capacity)
+  var rng = random.new(seed), blocks = List<Block>()
+  for _ in 0..40 {
+    size = 1 << rng.below(40)
+    var block = allocator.allocate(size) catch _ {
+      expect plain.allocate(size) is none
+      continue
+    }
+
+    var span = Span { offset: block.offset, size: block.size }
+    expect plain.allocate(size) == span
+
+    reach = allocator.reach(block)
+    expect plain.resize(span, reach + 1) is none
+    expect allocator.resize(edit block, reach + 1) fails OutOfReach { .. }
+    for new_size in [reach, rng.below(reach)] {
+      allocator.resize(edit block, new_size)
+      span = plain.resize(span, new_size) else panic("the plain allocator refused")
+      expect span == Span { offset: block.offset, size: block.size }
+    }
+
+    blocks.push(block)
+    if rng.chance(0.4) {
+      dropped = blocks.swap_remove(rng.below(blocks.size))
+      plain.free(Span { offset: dropped.offset, size: dropped.size })
+      allocator.free(dropped)
     }
   }
 

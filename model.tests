@@ -5,6 +5,8 @@ const smallest = 256
 
 pub data Span { offset: Int, size: Int }
 
+pub fn Span.end(self) -> Int { @offset + @size }
+
 pub fn Span.overlaps(self, other: Span) -> Bool {
   @offset < other.offset + other.size and other.offset < @offset + @size
 }
@@ -21,7 +23,7 @@ pub fn Model.free_blocks(self) -> List<Span> { @free_within(Span { offset: 0, si
 
 fn Model.free_within(self, span: Span) -> List<Span> {
   if not @live.any(block => block.overlaps(span)) { return [span] }
-  if @live.has(span) or span.size == smallest { return [] }
+  if @live.any(block => block.offset <= span.offset and span.end() <= block.end()) { return [] }
   (lower, upper) = span.halves()
   @free_within(lower) + @free_within(upper)
 }
@@ -42,4 +44,11 @@ pub fn Model.answers(self, request: Int) -> List<Span> {
 pub fn Model.reach(self, block: Span) -> Int {
   later = @live.map(other => other.offset).filter(offset => offset > block.offset)
   (later.min() else @capacity) - block.offset
+}
+
+// Returns what a live block would become if it were resized, or none if that has to be refused.
+pub fn Model.resized(self, block: Span, request: Int) -> Span? {
+  if request > @capacity - block.offset { return none }
+  span = Span { offset: block.offset, size: max(request.ceil_div(smallest), 1) * smallest }
+  if @live.any(other => other != block and other.overlaps(span)) { none } else { span }
 }

@@ -24,7 +24,31 @@ pub fn PlainAllocator.allocate(edit self, request: Int) -> Span? {
   block
 }
 
-pub fn PlainAllocator.free(edit self, block: Span) {
+// Frees any span, a piece at a time. It starts at the top, so that the lowest becomes free last.
+pub fn PlainAllocator.free(edit self, span: Span) {
+  var end = span.end()
+  while end > span.offset {
+    var size = smallest
+    while end % (2 * size) == 0 and end - 2 * size >= span.offset { size *= 2 }
+    end -= size
+    @free_aligned(Span { offset: end, size })
+  }
+}
+
+// Returns the block with its new size, or none if a byte that it needs isn't free.
+pub fn PlainAllocator.resize(edit self, block: Span, request: Int) -> Span? {
+  var end = block.end(), rest = @free_blocks
+  while end - block.offset < request {
+    end += rest.remove(try rest.find_where(span => span.offset == end)).size
+  }
+
+  @free_blocks = rest
+  resized = Span { offset: block.offset, size: max(request.ceil_div(smallest), 1) * smallest }
+  @free(Span { offset: resized.end(), size: end - resized.end() })
+  resized
+}
+
+fn PlainAllocator.free_aligned(edit self, block: Span) {
   var Span { offset, size } = block
   while @free_blocks.find(Span { offset: offset ^ size, size }) is some(buddy) {
     _ = @free_blocks.remove(buddy)
