@@ -48,6 +48,17 @@ fn main() {
     // In a scattered order, the buddies leave from all over the list.
     var rng = random.new(1)
     rng.shuffle(edit blocks)
+    repeat(blocks.size, index => {
+      edit block = blocks[index] else panic("a slot is empty")
+      is_last = block.offset + size == capacity
+      reach = allocator.reach(block)
+      if reach != if is_last { size } else { 2 * size } { panic("a block's reach is wrong") }
+      allocator.resize(edit block, reach)
+
+      // Half of them stay grown, and go back in pieces.
+      if index % 2 == 0 { allocator.resize(edit block, size) }
+    })
+
     repeat(blocks.size, index => allocator.free(blocks[index].take() else panic("a slot is empty")))
     if allocator.largest_free() != capacity { panic("the memory isn't whole") }
   }

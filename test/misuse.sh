@@ -42,3 +42,12 @@ refused private-field 'block.size = 512' 'allocator.free(block)'
 refused private-field 'block.offset = 256' 'allocator.free(block)'
 refused private-field 'allocator.free(Block { offset: 256, size: 256, mark: 0 })'
 refused unmet-trait 'var twin = copy allocator' 'twin.free(block)' '_ = allocator.allocate(256)'
+
+# Resizing leaves nobody with the old size, and can't bring back a block that has been freed.
+check 'allocator.resize(edit block, 768)' 'allocator.free(block)' ||
+  give_up "a proper resize didn't compile:"
+
+refused use-after-move 'var earlier = block' 'allocator.resize(edit block, 768)' \
+  'allocator.free(earlier)'
+refused use-after-move 'allocator.free(block)' 'allocator.resize(edit block, 768)'
+refused not-public 'allocator.free(allocator.block_at(0, 768))'

@@ -28,6 +28,28 @@ fn panics(first_size: Int, second_size: Int) -> Bool {
   false
 }
 
+type Call = free | trim | grow | reach
+
+// Makes a call on a full memory of 1 KiB, with a large one's block that's been resized from 512.
+fn panics_when_resized(call: Call, size: Int) -> Bool {
+  tasks.isolated(() => {
+    var large = Allocator.new(1 << 20), small = Allocator.new(1024)
+    _ = (small.allocate(1024), large.allocate(512))
+    var block = large.allocate(512)
+    large.resize(edit block, size)
+    match call {
+      :free => small.free(block)
+      :trim => small.resize(edit block, 0)
+      :grow => small.resize(edit block, 4096) catch _ {}
+      :reach => _ = small.reach(block)
+    }
+  }) catch tasks.StopReport(_) {
+    return true
+  }
+
+  false
+}
+
 fn main() {
   if not panics(512, 512) { panic("a stranger's block was taken") }
 
@@ -36,6 +58,11 @@ fn main() {
     if not panics(0, 2048) { panic("a block that's larger than the memory was taken") }
     if panics(512, 512) {
       panic("a block that's in range, and has the same mark, was refused")
+    }
+
+    for call in Call.all {
+      if not panics_when_resized(call, 768) { panic("{call} took a block that ends past the end") }
+      if panics_when_resized(call, 512) { panic("{call} refused a block that's in range") }
     }
   }
 }
