@@ -1,6 +1,10 @@
-// A keyboard with 1 MiB of sound memory, which swaps its sounds while a drum loop keeps playing.
+// A keyboard with 1 MiB of sound memory, which swaps its sounds and records while a drum loop keeps
+// playing.
 
 import buddy { Allocator, Block }
+
+// A recording's block grows by this much whenever it's full.
+const growth = 32_768
 
 // A block is often larger than its sound, so the sound keeps its own length.
 data Sound { name: Text, block: Block, length: Size }
@@ -20,6 +24,39 @@ fn Keyboard.load(edit self, name: Str, samples: [u8]) {
   @memory[block.offset..block.offset + samples.size].copy_from(samples)
   Console.print("load {name}: a block of {block.size} bytes at {block.offset}")
   @sounds.push(Sound { name, block, length: samples.size })
+}
+
+// Records without knowing how long the player will go on, and stops early if the room runs out.
+fn Keyboard.record(edit self, name: Str, input: [u8]) {
+  var block = @allocator.allocate(growth) catch refusal {
+    Console.print("skip {name}: {refusal}")
+    return
+  }
+
+  Console.print("record {name} at {block.offset}: there's room for {@allocator.reach(block)} bytes")
+  var length = 0
+  for sample in input {
+    if length == block.size {
+      @allocator.resize(edit block, length + growth) catch refusal {
+        Console.print("stop {name}: {refusal}")
+        break
+      }
+
+      Console.print("grow {name}: a block of {block.size} bytes")
+    }
+
+    @memory[block.offset + length] = sample
+    length += 1
+  }
+
+  @sounds.push(Sound { name, block, length })
+}
+
+// Gives back the part of a sound's block that it doesn't use.
+fn Keyboard.trim(edit self, name: Str) {
+  edit sound = @sounds.first_where(each => each.name == name) else return
+  @allocator.resize(edit sound.block, sound.length) catch _ { panic("trimming always succeeds") }
+  Console.print("trim {name}: a block of {sound.block.size} bytes")
 }
 
 fn Keyboard.drop(edit self, name: Str) {
@@ -52,6 +89,12 @@ fn main() {
   keyboard.drop("kick")
   keyboard.drop("snare")
   keyboard.load("strings", strings)
+
+  // The memory is full now, but trimming the drums makes room for a take.
+  keyboard.trim("drums")
+  keyboard.record("voice", sawtooth(100_000, 300))
+  keyboard.trim("voice")
+  keyboard.drop("voice")
 
   is_intact = keyboard.samples("drums") is some(playing) and playing == drums
   Console.print(if is_intact { "the drums never changed" } else { "the drums were damaged" })

@@ -1,6 +1,6 @@
 import system { FakeLog, FakeStdout }
 
-test "the strings fit once the hits are dropped, and the drums play through it all" {
+test "the strings fit once the hits are dropped, a take grows, and the drums play through it all" {
   var stdout = FakeStdout.new()
   code = with Console = edit stdout, Log = FakeLog.new() { main() }
   expect code == 0
@@ -12,9 +12,27 @@ test "the strings fit once the hits are dropped, and the drums play through it a
     drop kick: the largest free block has 262144 bytes
     drop snare: the largest free block has 524288 bytes
     load strings: a block of 524288 bytes at 524288
+    trim drums: a block of 353024 bytes
+    record voice at 360448: there's room for 163840 bytes
+    grow voice: a block of 65536 bytes
+    grow voice: a block of 98304 bytes
+    grow voice: a block of 131072 bytes
+    trim voice: a block of 100096 bytes
+    drop voice: the largest free block has 131072 bytes
     the drums never changed
     drop drums: the largest free block has 524288 bytes
     drop strings: the largest free block has 1048576 bytes
 
     """
+}
+
+test "a take that runs out of room keeps what it has, and leaves the next sound alone" {
+  var keyboard = Keyboard.new(1 << 18)
+  (drums, strings, voice) = (sawtooth(1 << 16, 400), sawtooth(1 << 17, 100), sawtooth(99_000, 300))
+  keyboard.load("drums", drums)
+  keyboard.load("strings", strings)
+  keyboard.record("voice", voice)
+
+  expect keyboard.samples("voice") is some(kept) and kept == voice[..1 << 16]
+  expect keyboard.samples("strings") is some(playing) and playing == strings
 }
