@@ -1,4 +1,4 @@
-// Times the allocator on the made-up performance, on its two hardest loads and on a tiny one.
+// Times the allocator on the made-up performance, on its hardest loads and on a tiny one.
 
 import buddy { Allocator, Block, smallest_block }
 import random
@@ -41,6 +41,21 @@ fn fill_and_scatter(order: [Int], rounds: Size) -> Int {
   2 * rounds * order.size
 }
 
+// Grows a block over nearly all of the memory and trims it again, which has work at each end at
+// every level. Returns the number of calls.
+fn grow_and_trim(rounds: Size) -> Int {
+  var allocator = Allocator.new(capacity)
+  _ = allocator.allocate(1)
+  var block = allocator.allocate(1)
+  for _ in 0..rounds {
+    allocator.resize(edit block, capacity - 2 * smallest_block)
+    allocator.resize(edit block, smallest_block)
+  }
+
+  if allocator.largest_free() != capacity / 2 { panic("the upper half isn't whole") }
+  2 * rounds
+}
+
 // Sets up a memory of 4 KiB for just one sound, over and over. Returns the number of calls.
 fn tiny_memories(rounds: Size) -> Int {
   for round in 0..rounds {
@@ -71,5 +86,6 @@ fn main() {
   var order = List.filled_by(capacity / smallest_block, index => index), rng = random.new(1)
   rng.shuffle(edit order)
   report("fill and scatter", () => fill_and_scatter(order, 20))
+  report("grow and trim", () => grow_and_trim(5_000_000))
   report("tiny memories", () => tiny_memories(2_000_000))
 }
