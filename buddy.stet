@@ -8,14 +8,16 @@ pub module
 import hint
 import ./free_lists {
   FreeLists, Level, Position, buddy_of, family_are_blocks, halves_are_blocks, is_block, length_at,
-  max_length, parent_of, whole_is_unlisted,
+  max_length, parent_of, whole_is_unlisted, is_added, is_edge, any_is_edge, blocks_nest,
+  edge_is_block, edge_splits_pair, edges_are_apart, buddies_are_halves,
 }
 import ./regions {
   are_apart, are_exact, clear_is_stocked, cutting_is_exact, is_free, is_halved, is_in_hand,
-  listing_is_exact, live_is_in_hand, merging_is_exact, region_at, whole_is_exact,
+  listing_is_exact, live_comes_last, tail_splits_off, listed_is_clear, live_is_in_hand,
+  merging_is_exact, region_at, region_between, whole_is_exact,
 }
 
-part stretches, proofs/units, proofs/room
+part stretches, proofs/units, proofs/room, proofs/stretches
 
 // A stretch of the memory, for claims to speak of.
 pub type Region = regions.Region
@@ -57,14 +59,17 @@ pub unique type Allocator {
   mark: Mark,
   // The blocks that have been handed out, and haven't come back.
   pub readonly live: ProofOnly<List<Region>> = proof_only([]),
-  // False once `free` has taken a block that wasn't live. That has to be from another allocator,
-  // which drew the same mark.
+  // False once `free` or `resize` has changed a block that wasn't live. That has to be from another
+  // allocator, which drew the same mark.
   pub readonly is_used_properly: ProofOnly<Bool> = proof_only(true),
 } where capacity == lists.length() * smallest_block and smallest_block <= capacity <= max_capacity
   claim @capacity == size_at(@lists.top())
   claim @free_bytes == @lists.total() * smallest_block and @free_bytes <= @capacity
   claim every region in @live {
     0 <= region.offset and region.offset + region.size <= @capacity
+  }
+  claim every region in @live {
+    region.offset % smallest_block == 0 and region.size % smallest_block == 0
   }
   // No two live blocks share a byte, and no byte is lost.
   claim if @is_used_properly { are_apart(@live) }
@@ -84,6 +89,11 @@ pub spec fn Allocator.has_room(self, offset: Size, size: Size) -> Bool {
 
 pub spec fn Allocator.has_marked(self, block: Block) -> Bool {
   block.mark == @mark or block.mark == ~@mark
+}
+
+// The block is live, and no stranger's has ever been taken for one.
+pub spec fn Allocator.holds(self, block: Block) -> Bool {
+  @is_used_properly and @live.has(block.region())
 }
 
 // The number of block sizes in a memory, from 256 bytes up to all of it.
@@ -188,6 +198,7 @@ pub inline fn Allocator.allocate(edit self, size: Int) -> Block fails NoRoom {
   }
 
   claim if succeeds { result.size == 256 or result.size < 2 * size }
+  claim if succeeds { result.offset % result.size == 0 }
   claim if succeeds { result.offset + result.size <= @capacity }
   claim if succeeds { @has_marked(result) }
   claim if succeeds { @live == old @live + [result.region()] }
@@ -228,17 +239,28 @@ pub inline fn Allocator.free(edit self, take block: Block) {
   // It never returns for a block that has another mark.
   claim (old self).has_marked(block)
 
-  // The room that comes back can be used at once.
-  claim @largest_free() >= old block.size
+  // The room that comes back can be used at once, and in one piece if it's aligned.
+  spec is_one_piece = is_aligned(old block.offset, old block.size)
+  claim if is_one_piece { @largest_free() >= old block.size }
   claim @free_bytes == old @free_bytes + old block.size
   claim @is_used_properly == (old @is_used_properly and (old @live).has(block.region()))
   claim if (old @live).find(block.region()) is some(index) { @live == (old @live).without(index) }
   claim @capacity == old @capacity
 
   // It reads a bit and merges at most once for each level.
-  claim FreeLists.is_buddy_free.calls.size <= level_count(old @capacity)
-  claim FreeLists.remove_buddy.calls.size < level_count(old @capacity)
-    and FreeLists.push.calls.size <= 1
+  claim if is_one_piece {
+    FreeLists.is_buddy_free.calls.size <= level_count(old @capacity)
+  }
+
+  claim if is_one_piece {
+    FreeLists.remove_buddy.calls.size < level_count(old @capacity)
+      and FreeLists.push.calls.size <= 1
+  }
+
+  // Any other block has two ends, so it may read two bits and edit two lists for each level.
+  claim FreeLists.is_buddy_free.calls.size <= 2 * level_count(old @capacity)
+  claim FreeLists.remove_buddy.calls.size + FreeLists.push.calls.size
+    <= 2 * level_count(old @capacity)
   claim never panics except [reject_stranger]
   claim terminates
   claim never allocates
@@ -280,7 +302,14 @@ fn Allocator.free_unaligned(edit self, take block: Block) {
   @check_owner(block)
   Block { offset, size, .. } = take block
   if @free_bytes + size > @capacity { reject_stranger() }
-  change_stretch(edit @lists, :freed, offset / smallest_block, (offset + size) / smallest_block)
+  (start, stop) = (offset / smallest_block, (offset + size) / smallest_block)
+
+  spec found = @live.find(Region { offset, size })
+  @is_used_properly = proof_only(@is_used_properly and found is not none)
+  @live = proof_only(if found is some(index) { @live.without(index) } else { @live })
+  proof if @is_used_properly { live_comes_last(@lists, old @live, found else 0) }
+
+  change_stretch(edit @lists, :freed, start, stop, @live)
   @free_bytes += size
 }
 
@@ -288,6 +317,43 @@ fn Allocator.free_unaligned(edit self, take block: Block) {
 // `size` bytes. Fails if that's more than its reach. Panics if the block is another allocator's.
 pub fn Allocator.resize(edit self, edit block: Block, size: Int) fails OutOfReach {
   require size >= 0
+
+  // It never returns for a block that has another mark.
+  claim (old self).has_marked(old block) and @has_marked(block)
+
+  // A sound never moves, and gets all the room that it asked for, with less than 256 bytes to
+  // spare.
+  claim block.offset == old block.offset
+  claim if succeeds {
+    max(size, 1) <= block.size < max(size, 1) + 256 and block.size % 256 == 0
+  }
+
+  // Trimming always succeeds. Growing does, unless a byte is in use or outside the memory.
+  claim if size <= old block.size { succeeds }
+  claim if size > old block.size and (old self).holds(old block) {
+    spec wanted = Region { offset: block.offset + old block.size, size: size - old block.size }
+    succeeds == (block.offset + size <= @capacity and wanted.is_clear_of(old @live))
+  }
+
+  claim if fails { block.size == old block.size }
+  claim if block.size == old block.size { identical(self, old self) }
+  claim @free_bytes == old @free_bytes + old block.size - block.size and @capacity == old @capacity
+
+  // No other block changes.
+  claim if (old @live).find((old block).region()) is some(index) {
+    @live == (old @live).with_item_at(index, block.region())
+      and @is_used_properly == old @is_used_properly
+  }
+
+  // For each level, it looks for two free blocks, reads two bits and edits two lists at most.
+  claim FreeLists.is_listed.calls.size <= 2 * level_count(old @capacity)
+  claim FreeLists.is_buddy_free.calls.size <= 2 * level_count(old @capacity)
+  claim FreeLists.remove_buddy.calls.size + FreeLists.push.calls.size
+    <= 2 * level_count(old @capacity)
+  claim never panics except [reject_stranger]
+  claim terminates
+  claim never allocates
+  claim never frees
 
   @check_owner(block)
 
@@ -299,15 +365,31 @@ pub fn Allocator.resize(edit self, edit block: Block, size: Int) fails OutOfReac
   }
 
   new_size = max(size, 1).round_up(smallest_block)
+  if new_size == block.size { return }
+
+  spec found = @live.find(block.region())
+  spec resized = Region { offset: block.offset, size: new_size }
+  @is_used_properly = proof_only(@is_used_properly and found is not none)
+  @live = proof_only(if found is some(index) { @live.with_item_at(index, resized) } else { @live })
+
   free_bytes = @free_bytes + block.size - new_size
   if not (0 <= free_bytes <= @capacity) { reject_stranger() }
 
   old_end = (block.offset + block.size) / smallest_block
   new_end = (block.offset + new_size) / smallest_block
   if new_end < old_end {
-    change_stretch(edit @lists, :freed, new_end, old_end)
-  } else if new_end > old_end {
-    change_stretch(edit @lists, :taken, old_end, new_end)
+    spec tail = region_between(new_end, old_end)
+    proof if @is_used_properly {
+      tail_splits_off(@lists, @live, old @live, found else 0, tail)
+    }
+
+    change_stretch(edit @lists, :freed, new_end, old_end, @live)
+  } else {
+    spec tail = region_between(old_end, new_end)
+    change_stretch(edit @lists, :taken, old_end, new_end, proof_only(old @live))
+    proof if @is_used_properly {
+      tail_splits_off(@lists, old @live, @live, found else 0, tail)
+    }
   }
 
   @free_bytes = free_bytes
@@ -315,14 +397,40 @@ pub fn Allocator.resize(edit self, edit block: Block, size: Int) fails OutOfReac
 }
 
 fn Allocator.block_at(self, offset: Size, size: Size) -> Block {
+  proved require offset % smallest_block == 0 and size % smallest_block == 0
+
   Block { offset, size, mark: if is_aligned(offset, size) { @mark } else { ~@mark } }
 }
 
 // Returns the largest size that a block could have now, which runs from its offset to the next live
 // block, or else to the end of the memory. Panics if the block is another allocator's.
 pub fn Allocator.reach(self, block: Block) -> Size {
+  // It never returns for a block that has another mark.
+  claim @has_marked(block)
+
+  claim block.size <= result <= @capacity - block.offset and result % 256 == 0
+
+  // No other block is in reach, and one starts right after it, unless the memory ends there.
+  claim if @holds(block) {
+    every other in @live {
+      other == block.region() or not other.overlaps(Region { offset: block.offset, size: result })
+    }
+  }
+
+  claim if @holds(block) {
+    block.offset + result == @capacity
+      or any other in @live { other.offset == block.offset + result }
+  }
+
+  claim FreeLists.is_listed.calls.size <= 2 * level_count(@capacity)
+  claim never panics except [reject_stranger]
+  claim terminates
+  claim never allocates
+  claim never frees
+
   @check_owner(block)
-  end_of_free(@lists, (block.offset + block.size) / smallest_block) * smallest_block - block.offset
+  stop = end_of_free(@lists, (block.offset + block.size) / smallest_block, @live)
+  stop * smallest_block - block.offset
 }
 
 // Two allocators could draw the same mark, so this checks the range too.

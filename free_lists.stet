@@ -145,6 +145,14 @@ pub fn FreeLists.is_listed(self, level: Level, position: Position) -> Bool {
   claim result == @has(level, position)
   claim never panics
 
+  spec at = @listed[level].find(@listed_half(level, position)) else 0
+  proof {
+    list_is_held(self, level)
+    bit_is_right(self, level, position)
+    if @has_pair(level, position) { links_are_right(self, level, at) }
+    if at + 1 < @listed[level].size { links_are_right(self, level, at + 1) }
+  }
+
   link = @link_to(position)
   pair = pair_of(level, link)
   back = @entries[pair].back

@@ -29,6 +29,12 @@ pub spec fn region_at(level: Level, position: Int) -> Region {
   Region { offset: position * 256, size: length_at(level) * 256 }
 }
 
+pub spec fn region_between(start: Int, stop: Int) -> Region {
+  require start < stop
+
+  Region { offset: start * 256, size: (stop - start) * 256 }
+}
+
 // A block that no live one touches, and that's as large as merging can make it.
 pub spec fn is_free(live: [Region], top: Level, level: Level, position: Position) -> Bool {
   opaque

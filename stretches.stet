@@ -7,13 +7,33 @@ part of buddy
 type Edge = Int where 0 <= it <= max_length
 
 // Returns where the free stretch that follows a live block ends. `start` is that block's end.
-fn end_of_free(lists: FreeLists, start: Edge) -> Edge {
+fn end_of_free(lists: FreeLists, start: Edge, live: ProofOnly<List<Region>>) -> Edge {
+  proved require 0 < start <= lists.length()
+  claim start <= result <= lists.length()
+  spec is_proper = are_exact(lists, live) and not region_at(1, start - 1).is_clear_of(live)
+  claim if is_proper { is_clear_between(live, start, result) }
+  claim if is_proper {
+    result == lists.length() or not region_at(1, result).is_clear_of(live)
+  }
+
+  claim FreeLists.is_listed.calls.size <= 2 * lists.top()
+  claim never panics
+
   top = lists.top()
   var level: Level = 1, edge = start
 
   // The free blocks get larger for as long as they're upper halves.
+  proof any_is_edge(top, start)
   while level < top {
+    invariant is_edge(top, level, edge)
+      and level <= top
+      and start <= edge < start + length_at(level)
+    invariant if is_proper { is_clear_between(live, start, edge) }
+    invariant FreeLists.is_listed.calls.size < level
+
+    proof edge_splits_pair(top, level, edge)
     if edge & length_at(level) != 0 {
+      proof if is_proper { listed_is_clear(lists, live, level, edge) }
       if not lists.is_listed(level, edge) { break }
       edge += length_at(level)
     }
@@ -21,10 +41,22 @@ fn end_of_free(lists: FreeLists, start: Edge) -> Edge {
     level += 1
   }
 
+  proof edge_is_block(top, level, edge)
   if level == top { return edge }
 
   // The next live block starts somewhere in this one, and the lower halves before it get smaller.
   for lower in reverse 1..level {
+    invariant start <= edge and is_block(top, lower, edge)
+    invariant if is_proper { is_clear_between(live, start, edge) }
+    invariant if is_proper { not region_at(lower, edge).is_clear_of(live) }
+    invariant FreeLists.is_listed.calls.size <= 2 * level - lower
+
+    proof {
+      halves_are_blocks(top, lower + 1, edge, lower)
+      buddies_are_halves(top, lower, edge)
+      if is_proper { listed_is_clear(lists, live, lower, edge) }
+    }
+
     if lists.is_listed(lower, edge) { edge += length_at(lower) }
   }
 
@@ -38,34 +70,109 @@ type Change = freed | taken
 // At each level, `low..high` is the blocks that become wholly free, or stop being so. If two
 // buddies both do, then neither is listed before or after. So only the pair at each end needs any
 // work.
-fn change_stretch(edit lists: FreeLists, change: Change, start: Edge, stop: Edge) {
+fn change_stretch(
+  edit lists: FreeLists,
+  change: Change,
+  start: Edge,
+  stop: Edge,
+  live: ProofOnly<List<Region>>,
+) {
+  proved require start < stop <= lists.length()
+  proved require change == :taken or lists.total() + stop - start <= lists.length()
+  claim lists.length() == (old lists).length()
+  claim lists.total() == (old lists).total() + gain(change, stop - start)
+  spec job = Job { change, stretch: region_between(start, stop), live, top: (old lists).top() }
+  spec is_proper = job.stretch.is_clear_of(live) and are_exact(old lists, job.before())
+  claim if is_proper { are_exact(lists, job.after()) }
+  claim before reject_stranger() { change == :taken and not is_proper }
+
+  claim FreeLists.is_buddy_free.calls.size <= 2 * (old lists).top()
+  claim FreeLists.remove_buddy.calls.size + FreeLists.push.calls.size <= 2 * (old lists).top()
+  claim never panics except [reject_stranger]
+
   top = lists.top()
   var low = start, high = stop
+  proof {
+    any_is_edge(top, start)
+    any_is_edge(top, stop)
+    if is_proper { job_begins(lists, job, start, stop) }
+  }
+
   for level in 1..top {
+    invariant lists.length() == (old lists).length()
+    invariant is_edge(top, level, low) and is_edge(top, level, high) and low <= high
+    invariant lists.total() + gain(change, high - low)
+      == (old lists).total() + gain(change, stop - start)
+    invariant if is_proper { is_done_below(lists, job, level, low, high) }
+    invariant FreeLists.is_buddy_free.calls.size <= 2 * (level - 1)
+    invariant FreeLists.remove_buddy.calls.size + FreeLists.push.calls.size <= 2 * (level - 1)
+
+    proof if is_proper and low == high { job_ends_early(lists, job, level, low) }
     if low == high { return }
     length = length_at(level)
+    proof {
+      edge_splits_pair(top, level, low)
+      edge_splits_pair(top, level, high)
+      edges_are_apart(top, level, low, high)
+      if is_proper { level_begins(lists, job, level, low, high) }
+    }
 
     // The high end goes first, so that of two new free blocks, the lower is at the list's front.
     if high & length != 0 {
+      spec (before, was) = (lists, high)
       high += if flip_pair(edit lists, change, level, high - length) { length } else { -length }
+      proof if is_proper {
+        flipping_keeps_track(before, lists, job, level, was - length, low, was, low, high)
+      }
     }
 
     if low & length != 0 {
+      spec (before, was) = (lists, low)
+      proof edges_are_apart(top, level, low, high)
       low += if flip_pair(edit lists, change, level, low) { -length } else { length }
+      proof if is_proper {
+        flipping_keeps_track(before, lists, job, level, was, was, high, low, high)
+      }
     }
+
+    proof if is_proper { level_ends(lists, job, level, low, high) }
   }
 
+  proof if is_proper and low == high { job_ends_early(lists, job, top, low) }
   if low == high { return }
+
+  spec before = lists
+  proof {
+    edge_is_block(top, top, low)
+    edge_is_block(top, top, high)
+    if change == :freed { whole_is_unlisted(lists, top, 0) }
+    if is_proper { whole_changes(lists, job) }
+  }
+
   match change {
     :freed => lists.push(top, 0)
     // Only a stranger's block could grow into a memory that has no live block.
     :taken => _ = lists.pop(top) else reject_stranger()
   }
+
+  proof if is_proper { job_ends_at_top(before, lists, job) }
 }
 
 // Frees or takes one half of a pair, which flips its bit. Returns whether the other half is wholly
 // free, in which case their parent is freed or taken too.
 fn flip_pair(edit lists: FreeLists, change: Change, level: Level, position: Position) -> Bool {
+  proved require is_block(lists.top(), level, position) and level < lists.top()
+  claim is_flipped(old lists, lists, change, level, position)
+  claim result == ((old lists).has_pair(level, position) == (change == :freed))
+  claim FreeLists.is_buddy_free.calls.size <= 1
+  claim FreeLists.remove_buddy.calls.size + FreeLists.push.calls.size <= 1
+  claim never panics
+
+  proof {
+    family_are_blocks(lists.top(), level, position)
+    buddies_are_halves(lists.top(), level, position)
+  }
+
   // The half that's listed is the buddy of a block that's freed, or else the block that's taken.
   if lists.is_buddy_free(level, position) {
     lists.remove_buddy(level, position)

@@ -256,3 +256,64 @@ pub proof fn clear_is_stocked(lists: FreeLists, live: [Region], level: Level, po
     clear_is_stocked(lists, live, level + 1, parent_of(level, position))
   }
 }
+
+// A block whose buddy isn't clear is listed just if it's clear itself.
+pub proof fn listed_is_clear(lists: FreeLists, live: [Region], level: Level, position: Position) {
+  require are_exact(lists, live), is_block(lists.top(), level, position), level < lists.top()
+  claim lists.has(level, position)
+    == (region_at(level, position).is_clear_of(live)
+      and not region_at(level, buddy_of(level, position)).is_clear_of(live))
+}
+
+// The free blocks depend only on which bytes are live.
+proof fn same_bytes_are_exact(lists: FreeLists, a: [Region], b: [Region]) {
+  require every level: Level {
+    every at: Int {
+      region_at(level, at).is_clear_of(a) == region_at(level, at).is_clear_of(b)
+    }
+  }
+
+  claim are_exact(lists, a) == are_exact(lists, b)
+
+  prove every level: Level {
+    every at: Position {
+      is_free(a, lists.top(), level, at) == is_free(b, lists.top(), level, at)
+    }
+  }
+}
+
+// A live block can be put last, wherever it is in the list.
+pub proof fn live_comes_last(lists: FreeLists, live: [Region], index: Int) {
+  require are_exact(lists, live), are_apart(live), 0 <= index < live.size
+  claim live[index].is_clear_of(live.without(index))
+  claim are_exact(lists, live.without(index) + [live[index]])
+
+  same_bytes_are_exact(lists, live, live.without(index) + [live[index]])
+}
+
+// `long` is `short` with a tail on one block. That tail can count as a block of its own.
+pub proof fn tail_splits_off(
+  lists: FreeLists,
+  short: [Region],
+  long: [Region],
+  index: Int,
+  tail: Region,
+) {
+  require 0 <= index < short.size, tail.offset == short[index].offset + short[index].size
+  require long == short.with_item_at(index, Region {
+    offset: short[index].offset,
+    size: short[index].size + tail.size,
+  })
+
+  claim are_exact(lists, long) == are_exact(lists, short + [tail])
+  claim are_apart(long) == (are_apart(short) and tail.is_clear_of(short))
+  claim long.sum(region => region.size) == short.sum(region => region.size) + tail.size
+
+  prove every level: Level {
+    every at: Int {
+      region_at(level, at).is_clear_of(long) == region_at(level, at).is_clear_of(short + [tail])
+    }
+  }
+
+  same_bytes_are_exact(lists, long, short + [tail])
+}

@@ -89,3 +89,45 @@ pub proof fn blocks_nest(top: Level, low: Level, a: Position, high: Level, b: Po
       b <= parent_of(low, a) and parent_of(low, a) + 2 * length_at(low) <= b + length_at(high)
     }
 }
+
+// A block of this level starts or ends here.
+pub spec fn is_edge(top: Level, level: Level, edge: Int) -> Bool {
+  opaque
+  level <= top and 0 <= edge <= length_at(top) and edge & (length_at(level) - 1) == 0
+}
+
+pub proof fn any_is_edge(top: Level, edge: Int) {
+  require 0 <= edge <= length_at(top)
+  claim is_edge(top, 1, edge)
+}
+
+pub proof fn edge_is_block(top: Level, level: Level, edge: Int) {
+  claim is_block(top, level, edge) == (is_edge(top, level, edge) and edge < length_at(top))
+  claim if is_edge(top, level, edge) { 0 <= edge <= length_at(top) }
+  claim if is_edge(top, top, edge) { edge == 0 or edge == length_at(top) }
+}
+
+// An edge is one of the next level too, unless it's in the middle of a pair.
+pub proof fn edge_splits_pair(top: Level, level: Level, edge: Int) {
+  require is_edge(top, level, edge), level < top
+
+  spec length = length_at(level)
+  claim length_at(level + 1) == 2 * length and 0 <= edge <= length_at(top)
+  claim (edge & length == 0) == is_edge(top, level + 1, edge)
+  claim if edge & length != 0 {
+    length <= edge <= length_at(top) - length
+      and is_block(top, level, edge)
+      and is_block(top, level, edge - length)
+      and buddy_of(level, edge) == edge - length
+      and buddy_of(level, edge - length) == edge
+      and is_edge(top, level, edge + length)
+      and is_edge(top, level, edge - length)
+      and is_edge(top, level + 1, edge - length)
+      and is_edge(top, level + 1, edge + length)
+  }
+}
+
+pub proof fn edges_are_apart(top: Level, level: Level, a: Int, b: Int) {
+  require is_edge(top, level, a), is_edge(top, level, b)
+  claim a == b or a + length_at(level) <= b or b + length_at(level) <= a
+}
