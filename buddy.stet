@@ -8,8 +8,8 @@ pub module
 import hint
 import ./free_lists {
   FreeLists, Level, Position, buddy_of, family_are_blocks, halves_are_blocks, is_block, length_at,
-  max_length, parent_of, whole_is_unlisted, is_added, is_edge, any_is_edge, blocks_nest,
-  edge_is_block, edge_splits_pair, edges_are_apart, buddies_are_halves,
+  max_length, parent_of, total_is_a_size, whole_is_unlisted, is_added, is_edge, any_is_edge,
+  blocks_nest, edge_is_block, edge_splits_pair, edges_are_apart, buddies_are_halves,
 }
 import ./regions {
   are_apart, are_exact, clear_is_stocked, cutting_is_exact, is_free, is_halved, is_in_hand,
@@ -321,6 +321,10 @@ pub fn Allocator.resize(edit self, edit block: Block, size: Int) fails OutOfReac
   // It never returns for a block that has another mark.
   claim (old self).has_marked(old block) and @has_marked(block)
 
+  // A live block is never taken for a stranger's.
+  spec is_own = (old self).has_marked(old block) and (old self).holds(old block)
+  claim before reject_stranger() { not is_own }
+
   // A sound never moves, and gets all the room that it asked for, with less than 256 bytes to
   // spare.
   claim block.offset == old block.offset
@@ -372,8 +376,13 @@ pub fn Allocator.resize(edit self, edit block: Block, size: Int) fails OutOfReac
   @is_used_properly = proof_only(@is_used_properly and found is not none)
   @live = proof_only(if found is some(index) { @live.with_item_at(index, resized) } else { @live })
 
+  proof if @is_used_properly {
+    sum_without(old @live, found else 0, region => region.size)
+    sum_le((old @live).without(found else 0), _ => 0, region => region.size)
+  }
+
   free_bytes = @free_bytes + block.size - new_size
-  if not (0 <= free_bytes <= @capacity) { reject_stranger() }
+  if free_bytes > @capacity { reject_stranger() }
 
   old_end = (block.offset + block.size) / smallest_block
   new_end = (block.offset + new_size) / smallest_block
@@ -392,12 +401,14 @@ pub fn Allocator.resize(edit self, edit block: Block, size: Int) fails OutOfReac
     }
   }
 
+  prove free_bytes == @lists.total() * smallest_block
+  prove free_bytes >= 0 by { total_is_a_size(@lists) }
   @free_bytes = free_bytes
   block = @block_at(block.offset, new_size)
 }
 
 fn Allocator.block_at(self, offset: Size, size: Size) -> Block {
-  proved require offset % smallest_block == 0 and size % smallest_block == 0
+  proved require offset % smallest_block == 0 and size % smallest_block == 0 and size > 0
 
   Block { offset, size, mark: if is_aligned(offset, size) { @mark } else { ~@mark } }
 }

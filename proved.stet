@@ -3,8 +3,9 @@
 
 import ./buddy { Allocator, BadCapacity, Block }
 
-// A load has the sound's size, and a drop says which of the loaded sounds goes.
-pub type Cue = load(Size) | drop(Size)
+// A load has the sound's size, and a drop says which of the loaded sounds goes. A resize says
+// which one, and then its new size.
+pub type Cue = load(Size) | drop(Size) | resize(Size, Size)
 
 // Plays any cues in any memory, and panics if a rule is broken. The claim proves that neither these
 // checks nor the allocator ever do. The checks read the real blocks, and share no helper with the
@@ -37,6 +38,9 @@ pub fn perform(capacity: Int, cues: [Cue]) fails BadCapacity {
         prove allocator.live.find(loaded[index].region()) == index
         free_live(edit allocator, loaded.remove(index))
       }
+      :resize(index, size) => if index < loaded.size {
+        resize_checked(edit allocator, edit loaded, index, size)
+      }
     }
   }
 
@@ -48,6 +52,36 @@ pub fn perform(capacity: Int, cues: [Cue]) fails BadCapacity {
   }
 
   _ = allocator.allocate(capacity) catch _ { panic("the memory isn't one whole block") }
+}
+
+// Resizes one of the loaded blocks, and panics if that breaks a rule.
+fn resize_checked(edit allocator: Allocator, edit loaded: List<Block>, index: Size, size: Size) {
+  proved require holds_all(allocator, loaded) and index < loaded.size
+  claim holds_all(allocator, loaded)
+  claim allocator.capacity == old allocator.capacity and loaded.size == old loaded.size
+  claim never panics
+
+  prove allocator.live.find(loaded[index].region()) == index
+  (offset, reach) = (loaded[index].offset, allocator.reach(loaded[index]))
+  if offset + reach != allocator.capacity
+      and not loaded.any(other => other.offset == offset + reach) {
+    panic("a reach stops short of the next block")
+  }
+
+  allocator.resize(edit loaded[index], size) catch _ {
+    if size <= reach { panic("a block was refused room that's in its reach") }
+    return
+  }
+
+  block = loaded[index]
+  if block.offset != offset { panic("a block moved") }
+  if not (size <= block.size <= reach) { panic("a block is too small, or beyond its reach") }
+  if offset + block.size > allocator.capacity { panic("a block reaches outside the memory") }
+  for at, other in loaded {
+    prove at == index or not allocator.live[at].overlaps(allocator.live[index])
+    is_apart = offset + block.size <= other.offset or offset >= other.offset + other.size
+    if at != index and not is_apart { panic("two blocks overlap") }
+  }
 }
 
 // A live block is never taken for a stranger's.

@@ -3,3 +3,8 @@ test "a performance can load, be refused and drop" {
   expect perform(1024, cues) succeeds
   expect perform(1000, cues) fails BadCapacity { .. }
 }
+
+test "a performance can trim, grow and be refused" {
+  cues: List<Cue> = [:load(1024), :resize(0, 300), :load(1), :resize(1, 512), :resize(0, 513)]
+  expect perform(1024, cues + [:drop(0), :resize(0, 513), :resize(9, 0)]) succeeds
+}
