@@ -7,14 +7,14 @@ pub module
 
 import hint
 import ./free_lists {
-  FreeLists, Level, Position, buddy_of, family_are_blocks, halves_are_blocks, is_block, length_at,
-  max_length, parent_of, total_is_a_size, whole_is_unlisted, is_added, is_edge, any_is_edge,
-  blocks_nest, edge_is_block, edge_splits_pair, edges_are_apart, buddies_are_halves,
+  FreeLists, Level, Position, any_is_edge, blocks_nest, buddies_are_halves, buddy_of, edge_is_block,
+  edge_splits_pair, edges_are_apart, family_are_blocks, halves_are_blocks, is_added, is_block,
+  is_edge, length_at, max_length, parent_of, total_is_a_size, whole_is_unlisted,
 }
 import ./regions {
   are_apart, are_exact, clear_is_stocked, cutting_is_exact, is_free, is_halved, is_in_hand,
-  listing_is_exact, live_comes_last, tail_splits_off, listed_is_clear, live_is_in_hand,
-  merging_is_exact, region_at, region_between, whole_is_exact,
+  listed_is_clear, listing_is_exact, live_comes_last, live_is_in_hand, merging_is_exact, region_at,
+  region_between, tail_splits_off, whole_is_exact,
 }
 
 part stretches, proofs/units, proofs/room, proofs/stretches

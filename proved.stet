@@ -15,6 +15,7 @@ pub fn perform(capacity: Int, cues: [Cue]) fails BadCapacity {
 
   var allocator = Allocator.new(capacity), loaded = List<Block>()
   for done, cue in cues {
+    // This ties the allocator's claims about live blocks to the ones that are really held.
     invariant holds_all(allocator, loaded)
       and allocator.capacity == capacity
       and loaded.size <= done
@@ -25,8 +26,7 @@ pub fn perform(capacity: Int, cues: [Cue]) fails BadCapacity {
         if block.size < size { panic("a block is too small") }
         if block.offset % block.size != 0 { panic("a block isn't aligned") }
         if block.offset + block.size > capacity { panic("a block reaches outside the memory") }
-        for index, other in loaded {
-          prove not allocator.live[index].overlaps(allocator.live[loaded.size])
+        for other in loaded {
           is_before = block.offset + block.size <= other.offset
           is_after = block.offset >= other.offset + other.size
           if not (is_before or is_after) { panic("two blocks overlap") }

@@ -92,14 +92,9 @@ fn change_stretch(
 
   top = lists.top()
   var low = start, high = stop
-  proof {
-    any_is_edge(top, start)
-    any_is_edge(top, stop)
-    if is_proper { job_begins(lists, job, start, stop) }
-  }
+  proof if is_proper { job_begins(lists, job, start, stop) }
 
   for level in 1..top {
-    invariant lists.length() == (old lists).length()
     invariant is_edge(top, level, low) and is_edge(top, level, high) and low <= high
     invariant lists.total() + gain(change, high - low)
       == (old lists).total() + gain(change, stop - start)

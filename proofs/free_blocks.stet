@@ -274,12 +274,6 @@ proof fn same_bytes_are_exact(lists: FreeLists, a: [Region], b: [Region]) {
   }
 
   claim are_exact(lists, a) == are_exact(lists, b)
-
-  prove every level: Level {
-    every at: Position {
-      is_free(a, lists.top(), level, at) == is_free(b, lists.top(), level, at)
-    }
-  }
 }
 
 // A live block can be put last, wherever it is in the list.
@@ -314,6 +308,4 @@ pub proof fn tail_splits_off(
       region_at(level, at).is_clear_of(long) == region_at(level, at).is_clear_of(short + [tail])
     }
   }
-
-  same_bytes_are_exact(lists, long, short + [tail])
 }

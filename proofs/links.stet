@@ -68,11 +68,7 @@ proof fn list_is_held(lists: FreeLists, level: Level) {
   }
 }
 
-pub proof fn total_is_a_size(lists: FreeLists) {
-  claim lists.total() >= 0
-
-  list_is_held(lists, 1)
-}
+pub proof fn total_is_a_size(lists: FreeLists) { claim lists.total() >= 0 }
 
 // The whole memory has no bit to say whether it's listed, but the total shows that.
 pub proof fn whole_is_unlisted(lists: FreeLists, level: Level, position: Position) {

@@ -88,7 +88,6 @@ proof fn pair_changes(job: Job, level: Level, position: Position) {
   prove job.is_clear(level + 1, parent_of(level, position))
     == (job.is_clear(level, position) and job.is_clear(level, buddy))
   block_changes(job, level, position)
-  block_changes(job, level, buddy)
 }
 
 // A block is free if it's clear and its buddy isn't, with the stretch or without.
@@ -160,11 +159,6 @@ proof fn job_begins(lists: FreeLists, job: Job, start: Edge, stop: Edge) {
   require start < stop, job.stretch == region_between(start, stop), lists.top() == job.top
   require job.stretch.is_clear_of(job.live), are_exact(lists, job.before())
   claim is_done_below(lists, job, 1, start, stop)
-
-  prove every at: Position { job.changes(1, at) == (start <= at < stop) }
-  prove every level: Level {
-    every at: Position { lists.has(level, at) == job.was_free(level, at) }
-  }
 }
 
 proof fn level_begins(lists: FreeLists, job: Job, level: Level, low: Int, high: Int) {
@@ -223,12 +217,8 @@ proof fn flipping_keeps_track(
   } by {
     family_are_blocks(job.top, level, at)
     buddies_are_halves(job.top, level, at)
-    spec other = buddy_of(level, at)
     blocks_nest(job.top, level, at, level, position)
     blocks_nest(job.top, level, at, level, buddy)
-    blocks_nest(job.top, level, other, level, position)
-    blocks_nest(job.top, level, other, level, buddy)
-    prove is_tracked(before, job, level, low, high, at)
   }
 
   prove are_others_right(after, job, level)
@@ -240,9 +230,6 @@ proof fn buddies_are_together(top: Level, level: Level, position: Position, edge
   claim (position < edge) == (buddy_of(level, position) < edge)
 
   family_are_blocks(top, level, position)
-  buddies_are_halves(top, level, position)
-  edge_is_block(top, level + 1, parent_of(level, position))
-  edges_are_apart(top, level + 1, parent_of(level, position), edge)
 }
 
 proof fn level_ends(lists: FreeLists, job: Job, level: Level, low: Int, high: Int) {
@@ -254,18 +241,13 @@ proof fn level_ends(lists: FreeLists, job: Job, level: Level, low: Int, high: In
     if is_block(job.top, level, at) {
       buddies_are_together(job.top, level, at, low)
       buddies_are_together(job.top, level, at, high)
-    } else {
-      block_changes(job, level, at)
     }
   }
 
   prove every at: Position {
     if is_block(job.top, level + 1, at) { job.changes(level + 1, at) == (low <= at < high) }
   } by {
-    halves_are_blocks(job.top, level + 1, at, level)
     buddies_are_halves(job.top, level, at)
-    buddies_are_together(job.top, level, at, low)
-    buddies_are_together(job.top, level, at, high)
   }
 }
 
@@ -281,8 +263,9 @@ proof fn nothing_changes_above(job: Job, level: Level, higher: Level, position: 
 
   if level < higher {
     halves_are_blocks(job.top, higher, position, higher - 1)
-    family_are_blocks(job.top, higher - 1, position)
     buddies_are_halves(job.top, higher - 1, position)
+
+    // A block changes only if one of its halves does.
     pair_changes(job, higher - 1, position)
     nothing_changes_above(job, level, higher - 1, position)
     nothing_changes_above(job, level, higher - 1, buddy_of(higher - 1, position))
@@ -311,10 +294,6 @@ proof fn whole_changes(lists: FreeLists, job: Job) {
   require is_done_below(lists, job, job.top, 0, length_at(job.top))
   claim lists.has(job.top, 0) == (job.change == :taken)
   claim job.ends_free(job.top, 0) == (job.change == :freed)
-
-  prove is_block(job.top, job.top, 0)
-
-  block_changes(job, job.top, 0)
 }
 
 proof fn job_ends_at_top(before: FreeLists, after: FreeLists, job: Job) {
@@ -330,7 +309,5 @@ proof fn job_ends_at_top(before: FreeLists, after: FreeLists, job: Job) {
   whole_changes(before, job)
   prove every level: Level {
     every at: Position { after.has(level, at) == job.ends_free(level, at) }
-  } by {
-    block_changes(job, level, at)
   }
 }
