@@ -107,6 +107,17 @@ pub proof fn edge_is_block(top: Level, level: Level, edge: Int) {
   claim if is_edge(top, top, edge) { edge == 0 or edge == length_at(top) }
 }
 
+proof fn block_ends_at_edge(top: Level, level: Level, position: Position) {
+  require is_block(top, level, position)
+  claim is_edge(top, level, position + length_at(level)) by { cases level }
+}
+
+proof fn odd_edge_is_upper_half(top: Level, level: Level, edge: Int) {
+  require is_edge(top, level, edge), level < top, edge & length_at(level) != 0
+  claim is_block(top, level, edge)
+  claim buddy_of(level, edge) == edge - length_at(level)
+}
+
 // An edge is one of the next level too, unless it's in the middle of a pair.
 pub proof fn edge_splits_pair(top: Level, level: Level, edge: Int) {
   require is_edge(top, level, edge), level < top
@@ -124,6 +135,17 @@ pub proof fn edge_splits_pair(top: Level, level: Level, edge: Int) {
       and is_edge(top, level, edge - length)
       and is_edge(top, level + 1, edge - length)
       and is_edge(top, level + 1, edge + length)
+  }
+
+  // Without these steps the search is too long for an importer, who doesn't get our saved proofs.
+  if edge & length != 0 {
+    odd_edge_is_upper_half(top, level, edge)
+    family_are_blocks(top, level, edge)
+    buddies_are_halves(top, level, edge)
+    edge_is_block(top, level, edge - length)
+    edge_is_block(top, level + 1, edge - length)
+    block_ends_at_edge(top, level, edge)
+    block_ends_at_edge(top, level + 1, edge - length)
   }
 }
 
