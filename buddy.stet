@@ -5,7 +5,6 @@
 
 pub module
 
-import hint
 import ./free_lists {
   FreeLists, Level, Position, any_is_edge, blocks_nest, buddies_are_halves, buddy_of, edge_is_block,
   edge_splits_pair, edges_are_apart, family_are_blocks, halves_are_blocks, is_added, is_block,
@@ -268,7 +267,6 @@ pub inline fn Allocator.free(edit self, take block: Block) {
 
   Block { offset, size, mark } = take block
   if mark != @mark {
-    hint.cold_path()
     @free_unaligned(Block { offset, size, mark })
     return
   }
