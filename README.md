@@ -1,5 +1,5 @@
 # buddy
-A binary buddy allocator that shares a sampling keyboard's fixed sound memory among short hits and long loops. It hands out offsets to blocks whose sizes are powers of two, and never moves a block. You keep the memory itself: the allocator never sees it, so it can't disturb a sound.
+A binary buddy allocator that shares a sampling keyboard's fixed sound memory among short hits and long loops. It hands out offsets to blocks whose sizes are powers of two, can trim or grow them where they lie, and never moves one. You keep the memory itself: the allocator never sees it, so it can't disturb a sound.
 
 Add it to your project with `stet add PATH_TO_THIS_FOLDER keyboard/buddy`. Then put the line `  may use Random` below its entry in your package.stet, since each allocator draws a number to know its own blocks by.
 
@@ -27,54 +27,92 @@ fn main() {
 |-|-|
 | `Allocator.new(capacity)` | Starts with all of the memory free. Fails with `BadCapacity` unless that's a power of two from 256 bytes to 512 GiB. |
 | `allocate(size)` | Returns a `Block`, with its `offset` and `size`, or fails with `NoRoom`. The size is rounded up to a power of two, and to at least 256. A negative size panics. |
-| `free(block)` | Takes the block back, and merges it with its free buddies. Another allocator's block panics. |
+| `resize(edit block, size)` | Trims or grows the block in place, or fails with `OutOfReach`, which has the size asked for and the block's reach. The size is rounded up to a multiple of 256, and to at least 256. A negative size panics. |
+| `reach(block)` | The largest size that the block could have now: from its offset to the next live block, or else to the end of the memory. |
+| `free(block)` | Takes all of the block back, and merges it with its free buddies. |
 | `largest_free()` | The size of the largest free block, or 0 if there's none. |
 | `free_bytes`, `capacity` | The total size of the free blocks, and of the memory. |
 
-A `Block` can't be copied, changed or made up, so returning one twice or with the wrong size doesn't compile. Two things are up to you. A block that you never free stays in use. And each block has to go back to the allocator that it came from, or `free` panics, so if you replace an allocator, don't give its blocks to the new one. Blocks aren't cleared between sounds.
+A `Block` can't be copied or made up, and only `resize` changes it, so returning one twice or with the wrong size doesn't compile. Two things are up to you. A block that you never free stays in use. And `free`, `resize` and `reach` panic on another allocator's block, so if you replace an allocator, don't give its blocks to the new one. Blocks aren't cleared between sounds, and nor are the bytes that one grows into.
 
-demo/main.stet is a small keyboard that swaps sounds while a loop plays. To run it: `stet build demo/main.stet -o tmp/demo && tmp/demo`.
+## Recording a take
+Start with a block, grow it as the player goes on, and trim it when they stop.
+
+```stet
+import keyboard/buddy { Allocator }
+
+fn main() {
+  var allocator = Allocator.new(64 << 20), recording = allocator.allocate(64 << 10), length = 0
+  Console.print("room for {allocator.reach(recording)} bytes")  // room for 67108864 bytes
+
+  for _ in 0..100 {  // The player stops after 100 buffers of 4,410 bytes.
+    if length + 4410 > recording.size {
+      allocator.resize(edit recording, recording.size + (64 << 10)) catch refusal {
+        Console.print("{refusal}")  // The block is still yours, just as it was.
+        break
+      }
+    }
+
+    length += 4410  // Copy the buffer to your memory here.
+  }
+
+  allocator.resize(edit recording, length)
+  Console.print("{recording.size} bytes at {recording.offset}")  // 441088 bytes at 0
+  allocator.free(recording)
+}
+```
+
+Trimming always succeeds, and the bytes past the new end are free at once. Growing succeeds exactly when every byte up to the new end is free and inside the memory. A block's reach isn't reserved, so the next load may land in it. A load takes the smallest free block that holds it, so to be sure of room, ask for a large block and trim it afterward.
+
+**The catch:** hits that settle in a loop's trimmed tail keep its large block from forming again until they go too. So trimming every sound can make a long run of swaps worse.
+
+demo/main.stet is a small keyboard that swaps sounds, and records, grows and trims a take, while a loop plays. To run it: `stet build demo/main.stet -o tmp/demo && tmp/demo`.
 
 ## How it works
 - **A free list for each size** (free_lists.stet), linked both ways, so a block can leave from the middle when its buddy comes back.
 - **One bit for each pair of buddies,** flipped as either half is taken or returned. If a block comes back and finds it set, both halves are free and they merge.
 - **The links and bits are in a table of their own,** and not in the free blocks, so the sound memory can be on another chip. It has 8 bytes for each pair, which is 1/32 of the memory's size: 2 MiB for 64 MiB. `Allocator.new` sets it up. A table of half that size is possible, but calls took about 20% longer with one.
+- **Resizing flips the same bits** (stretches.stet). However many bytes change hands, only the pair at each end of them needs any work at each level. Free blocks stay aligned powers of two, so a resized block may go back as several.
 
-Most calls neither halve nor merge, and those run no loop. The rest, and `largest_free()`, do a fixed amount of work at each level that they pass. These times are for 64 MiB, which has 19 levels, on one core of a server. To get yours: `stet build bench/main.stet -o tmp/bench && tmp/bench`.
+Most loads and drops neither halve nor merge, and those run no loop. All other calls do a fixed amount of work at each level that they pass. These times are for 64 MiB, which has 19 levels, on one core of a server. To get yours: `stet build bench/main.stet -o tmp/bench && tmp/bench`.
 
 | Load | Calls | Total | Mean for a call |
 |-|-:|-:|-:|
 | A made-up performance of 4,700 songs, in nearly full memory | 504 million | 2.5 s | 4.9 ns |
 | Filling it with the smallest blocks, and dropping them at random | 10 million | 0.18 s | 17 ns |
 | Halving or merging at every level, in every call | 10 million | 0.5 s | 50 ns |
+| Growing a block over nearly all of the memory, and trimming it again | 10 million | 0.9 s | 90 ns |
 
 ## What's proved
 These hold for every capacity up to 512 GiB, and any order of calls.
 - `Allocator.new` accepts exactly the capacities above, and `largest_free()` and `free_bytes` start as the whole capacity.
-- A block's size is the smallest power of two, from 256 up, that holds the request. It starts at a multiple of that size, and ends inside the memory.
+- A new block's size is the smallest power of two, from 256 up, that holds the request. It starts at a multiple of that size, and ends inside the memory.
 - A request is refused exactly when `largest_free()` is 0 or less than the size asked for, and a refusal changes nothing.
-- `free_bytes` falls and rises by exactly each block's size, and after a `free`, `largest_free()` is at least that size.
-- Nothing panics, but for a negative size and `free`'s check for a stranger's block.
-- `allocate`, `free` and `largest_free()` always end. `allocate` looks at each size level's list at most twice, and `largest_free()` once. `allocate` halves, and `free` merges, at most once for each level. That each of those steps is short is only tested.
-- The compiler also checks that `allocate` and `free` don't use the heap.
+- `resize` never changes a block's offset, and never refuses to trim. The new size is the smallest multiple of 256, from 256 up, that holds the request. A refusal changes nothing, and nor does asking for the size that the block has.
+- `free_bytes` falls and rises by exactly each block's size, or by how much that changed. After freeing a block that's an aligned power of two, as all are until they're resized, `largest_free()` is at least its size.
+- Nothing panics, but for a negative size and the checks for a stranger's block.
+- `allocate`, `resize`, `reach`, `free` and `largest_free()` always end. `allocate` looks at each size level's list at most twice, and `largest_free()` once. `allocate` halves, and `free` merges an aligned power of two, at most once for each level. `resize`, and `free` of any other block, read at most two bits and make two edits of a list for each level. `reach` and `resize` look for at most two free blocks for each. That each of those steps is short is only tested.
+- The compiler also checks that `allocate`, `resize`, `reach` and `free` don't use the heap.
 - The table's links and bits always form proper lists, and each edit of a list gets what it relies on, such as a clear bit or an empty list.
 
-These hold as long as each block goes back to the allocator that it came from. `free` checks that on every call, by a random number of 63 bits that each block carries, and is proved to take no block with another number.
-- Live blocks never overlap.
+These hold as long as each block is only given to the allocator that it came from. `free`, `resize` and `reach` check that on every call, by a random number of 63 bits that each block carries, and are proved to take no block with another number.
+- Live blocks never overlap or reach outside the memory, and resizing one changes no other.
+- Growth is refused exactly when a byte that it needs is in a live block or outside the memory.
+- `reach` is the distance from a block's offset to the next live block, or else to the end of the memory.
 - No room is lost. `free_bytes` is the capacity less the live blocks, and `largest_free()` is the size of the largest aligned block that would fit between them. So a request is refused only if no such block would hold it.
-- Free buddies always merge, so the memory is one whole block again once everything is dropped.
-- `free` never panics.
+- Free buddies always merge, so the memory is one whole block again once everything is dropped, however it was resized.
+- `free` and `reach` never panic, and `resize` only does for a negative size.
 
 The proofs say nothing about the sound memory, which the allocator never sees, so keeping each sound inside its block is up to you. Nor do they cover the heap running out in `Allocator.new`, which stops the program.
 
-To read the claims, start with proved.stet, which plays any performance through the public calls. buddy.stet has the claims of each call, regions.stet says what a free block is, and proofs/ has the lemmas. Your own `stet prove` repeats some of these proofs, which takes about 20 s the first time.
+To read the claims, start with proved.stet, which plays any performance through the public calls. buddy.stet has the claims of each call, regions.stet says what a free block is, and proofs/ has the lemmas. Your own `stet prove` repeats some of these proofs, which takes about half a minute the first time.
 
 ## What's only tested
-- Which free block a request gets: the lower part of the smallest that holds it, and of those the one that became free last.
-- No step walks a list. test/long_lists.stet makes each kind of call beside a list of millions of blocks, and gives up if that's slow.
+- Which free block a request gets: the lower part of the smallest that holds it, and of those the one that became free last. What a trim, a growth or a drop leaves became free in that call, and of two of one size, the lower is used first.
+- No step walks a list. test/long_lists.stet makes each kind of call beside a list of millions of blocks, and gives up if that's slow. test/long_stretches.stet does the same for a block of nearly 64 MiB, which it grows, trims and drops a million times.
 - The whole table is mapped in `Allocator.new`. test/mapped_table.stet counts page faults, on Linux. The pages aren't locked, so a system that swaps could still take them away.
 - Different allocators draw different numbers, so that a stranger's block panics (strangers.tests). That's a matter of chance, and needs a working `Random`. If two did draw the same, a block that's out of range would still panic (test/stranger_block.stet), but any other could lead to two sounds getting the same bytes.
-- A block can't be copied, changed or made up, and an allocator can't be copied. The proofs rely on that, and test/misuse.sh has the compiler refuse each of them.
-- What `NoRoom` and `BadCapacity` hold, and their messages.
+- A block can't be copied, made up or changed except by `resize`, and an allocator can't be copied. The proofs rely on that, and test/misuse.sh has the compiler refuse each of them.
+- What `NoRoom`, `OutOfReach` and `BadCapacity` hold, and their messages.
 
-The tests compare the lists and bits with a model (model.tests) after every call, on generated runs and in every reachable state of a memory of eight smallest blocks. There, through a whole song and in a memory of 512 GiB, each answer also has to be exactly that of a plain allocator (plain.tests). The tests of that memory reserve 16 GiB for its table, but touch only a few pages. test/full_performance.stet checks each load, drop and refusal of 100 songs against a map of which sound is where. Times are measured, and not proved.
+The tests compare the lists and bits with a model (model.tests) after every call, on generated runs and in every reachable state of a memory of eight smallest blocks, with resizing and without. There, through a whole song and in a memory of 512 GiB, each answer also has to be exactly that of a plain allocator (plain.tests). The tests of that memory reserve 16 GiB for its table, but touch only a few pages. test/full_performance.stet checks each load, drop and refusal of 100 songs against a map of which sound is where. Times are measured, and not proved.
