@@ -36,8 +36,8 @@ type Mark = Int where it >= 0
 // it's resized, the size is a power of two, and the offset is a multiple of it.
 //
 // A pair's bit can't tell if a block comes back twice, with the wrong size or to the wrong
-// allocator. So a Block can't be copied, only `resize` changes one, and only `allocate` makes one,
-// with its allocator's mark. If it's never given to `free`, it stays in use.
+// allocator. So a Block can't be copied, only `resize` and `swap` change one, and only `allocate`
+// makes one, with its allocator's mark. If it's never given back, it stays in use.
 //
 // If resizing leaves a block unaligned, the bits of its mark are inverted. One comparison in `free`
 // then rules out both that and a stranger's block, so other blocks pay nothing for resizing.
@@ -58,7 +58,7 @@ pub unique type Allocator {
   mark: Mark,
   // The blocks that have been handed out, and haven't come back.
   pub readonly live: ProofOnly<List<Region>> = proof_only([]),
-  // False once `free` or `resize` has changed a block that wasn't live. That has to be from another
+  // False once a call has freed or changed a block that wasn't live. That has to be from another
   // allocator, which drew the same mark.
   pub readonly is_used_properly: ProofOnly<Bool> = proof_only(true),
 } where capacity == lists.length() * smallest_block and smallest_block <= capacity <= max_capacity
@@ -124,6 +124,16 @@ pub data OutOfReach { requested: Int, reach: Size }
 OutOfReach is Shown {
   fn text(self) -> Text {
     "no room to grow to {@requested} bytes: the block can reach only {@reach}"
+  }
+}
+
+// No free block would be large enough, even with the old block dropped. `largest` is the most that
+// the swap could have asked for. Both sizes are in bytes.
+pub data NoRoomToSwap { requested: Int, largest: Size }
+
+NoRoomToSwap is Shown {
+  fn text(self) -> Text {
+    "no room to swap for {@requested} bytes: the new block can have at most {@largest}"
   }
 }
 
@@ -440,6 +450,28 @@ pub fn Allocator.reach(self, block: Block) -> Size {
   @check_owner(block)
   stop = end_of_free(@lists, (block.offset + block.size) / smallest_block, @live)
   stop * smallest_block - block.offset
+}
+
+// Frees a block, and replaces it with the one that `allocate` then returns for `size` bytes. Fails
+// if there'd be none, and then frees nothing. Panics if the block is another allocator's.
+pub fn Allocator.swap(edit self, edit block: Block, size: Int) fails NoRoomToSwap {
+  require size >= 0
+
+  claim never allocates
+  claim never frees
+
+  @check_owner(block)
+
+  // A refusal changes nothing, and undoing a drop would reorder the lists. So this looks ahead.
+  (start, stop) = (block.offset / smallest_block, (block.offset + block.size) / smallest_block)
+  merged = size_at(highest_if_freed(@lists, start, stop))
+  if size > merged {
+    largest = max(merged, @largest_free())
+    if size > largest { fail NoRoomToSwap { requested: size, largest } }
+  }
+
+  @free(Block { offset: block.offset, size: block.size, mark: block.mark })
+  block = @allocate(size) catch _ { reject_stranger() }
 }
 
 // Two allocators could draw the same mark, so this checks the range too.

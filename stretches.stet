@@ -63,6 +63,29 @@ fn end_of_free(lists: FreeLists, start: Edge, live: ProofOnly<List<Region>>) -> 
   edge
 }
 
+// Returns the level of the largest block that freeing a stretch would list, but changes nothing.
+// `low..high` is the blocks of each level that would become wholly free, as in `change_stretch`.
+fn highest_if_freed(lists: FreeLists, start: Edge, stop: Edge) -> Level {
+  proved require start < stop <= lists.length()
+
+  top = lists.top()
+  var low = start, high = stop
+  for level in 1..top {
+    length = length_at(level)
+    if high & length != 0 {
+      high += if lists.is_buddy_free(level, high - length) { length } else { -length }
+    }
+
+    if low & length != 0 {
+      low += if lists.is_buddy_free(level, low) { -length } else { length }
+    }
+
+    if low == high { return level }
+  }
+
+  top
+}
+
 type Change = freed | taken
 
 // Frees a stretch that's in use, or takes one that's free.
