@@ -208,6 +208,32 @@ fn Trial.resize(edit self, index: Int, size: Int) {
   @compare_order(before)
 }
 
+// A swap has to leave the very table that a drop and then a load leave in a twin.
+fn Trial.swap(edit self, index: Int, size: Int) {
+  span = @model.live[index]
+  largest = @model.largest_without(span)
+  plain_answer = @plain.swap(span, size)
+  var twin = @allocator.twin(), block = @allocator.block_at(span.offset, span.size)
+  @allocator.swap(edit block, size) catch refusal {
+    expect size > largest and plain_answer is none
+    expect refusal == NoRoomToSwap { requested: size, largest }
+    expect block.fields() == twin.block_at(span.offset, span.size).fields()
+    expect has_same_table(@allocator.lists, twin.lists)
+    @compare()
+    return
+  }
+
+  twin.free(twin.block_at(span.offset, span.size))
+  expect block.fields() == twin.allocate(size).fields()
+  expect has_same_table(@allocator.lists, twin.lists)
+
+  swapped = Span { offset: block.offset, size: block.size }
+  _ = @model.live.remove(index)
+  expect @model.answers(size).has(swapped) and plain_answer == swapped
+  @model.live.insert(index, swapped)
+  @compare()
+}
+
 // In each list, a call's new free blocks come first, from the lowest up. The rest keep their order.
 fn Trial.compare_order(self, before: Allocator) {
   (earlier, free) = (before.listed_blocks(), @model.free_blocks())
@@ -249,6 +275,9 @@ fn Trial.twin(self) -> Trial {
 fn Allocator.twin(self) -> Allocator {
   Allocator { capacity: @capacity, free_bytes: @free_bytes, lists: @lists, mark: @mark }
 }
+
+// `==` can't be used on a unique type.
+fn Block.fields(self) -> (Int, Int, Int) { (@offset, @size, @mark) }
 
 // Returns what's on the free lists, in the order that requests would take it.
 fn Allocator.listed_blocks(self) -> List<Span> {
@@ -294,11 +323,11 @@ test "a crowded memory agrees with the model" (seed: u32) {
   }
 }
 
-// A resize picks a live block, and asks for a multiple of 256, or a byte less or more.
+// A resize or a swap picks a live block, and asks for a multiple of 256, or a byte less or more.
 type Length = Int where 0 <= it <= 70
-type ResizingStep = load(Length) | drop(u8) | resize(u8, Length, Nudge)
+type ResizingStep = load(Length) | drop(u8) | resize(u8, Length, Nudge) | swap(u8, Length, Nudge)
 
-test "any loads, drops and resizes agree with the model" (steps: List<ResizingStep>) {
+test "any loads, drops, resizes and swaps agree with the model" (steps: List<ResizingStep>) {
   capacity = each(256, 512, 1 << 14)
   var trial = Trial.new(capacity)
   for step in steps {
@@ -308,6 +337,9 @@ test "any loads, drops and resizes agree with the model" (steps: List<ResizingSt
       :drop(pick) => if count > 0 { trial.drop(Int(pick) % count) }
       :resize(pick, length, nudge) => if count > 0 {
         trial.resize(Int(pick) % count, max(length * 256 + nudge, 0))
+      }
+      :swap(pick, length, nudge) => if count > 0 {
+        trial.swap(Int(pick) % count, max(length * 256 + nudge, 0))
       }
     }
   }
@@ -329,6 +361,22 @@ test "a crowded memory whose blocks are resized agrees with the model" (seed: u3
     index = rng.below(trial.model.live.size)
     reach = trial.model.reach(trial.model.live[index])
     if rng.chance(0.4) { trial.drop(index) } else { trial.resize(index, rng.below(reach + 100)) }
+  }
+}
+
+test "a crowded memory whose blocks are swapped agrees with the model" (seed: u32) {
+  var trial = Trial.new(1 << 14), rng = random.new(seed)
+  for _ in 0..30 { trial.load(rng.below(1024)) }
+  for _ in 0..60 {
+    index = rng.below(trial.model.live.size)
+    span = trial.model.live[index]
+    if rng.chance(0.3) {
+      trial.resize(index, rng.below(trial.model.reach(span)))
+    } else {
+      // Half of the sizes are the largest that it could have, or a byte more.
+      largest = trial.model.largest_without(span)
+      trial.swap(index, if rng.chance(0.5) { largest + rng.below(2) } else { rng.below(largest) })
+    }
   }
 }
 
@@ -356,6 +404,12 @@ fn explore(new_sizes: [Int]) -> Int {
         var next = trial.twin()
         next.resize(index, size)
         waiting.push(next)
+      }
+
+      // A swap leads to no state that a drop and a load don't.
+      for size in sizes {
+        var next = trial.twin()
+        next.swap(index, size)
       }
     }
   }
@@ -442,6 +496,35 @@ test "the largest memory resizes blocks as the plain allocator does" (seed: u32)
       plain.free(Span { offset: dropped.offset, size: dropped.size })
       allocator.free(dropped)
     }
+  }
+
+  for block in take blocks { allocator.free(block) }
+  expect allocator.allocate(max_capacity).offset == 0
+}
+
+test "the largest memory swaps blocks as the plain allocator does" (seed: u32) {
+  var allocator = largest_allocator(), plain = PlainAllocator.new(max_capacity)
+  var rng = random.new(seed), blocks = List.filled_by(1 + rng.below(4), _ => allocator.allocate(1))
+  for _ in blocks { _ = plain.allocate(1) }
+
+  for _ in 0..40 {
+    edit block = blocks[rng.below(blocks.size)]
+    var span = Span { offset: block.offset, size: block.size }
+    if rng.chance(0.5) {
+      new_size = rng.below(allocator.reach(block))
+      allocator.resize(edit block, new_size)
+      span = plain.resize(span, new_size) else panic("the plain allocator refused")
+    }
+
+    size = 1 << (if rng.chance(0.5) { rng.below(36) } else { 36 + rng.below(5) })
+    allocator.swap(edit block, size) catch refusal {
+      expect plain.swap(span, size) is none and plain.swap(span, refusal.largest + 1) is none
+      allocator.swap(edit block, refusal.largest)
+      expect plain.swap(span, refusal.largest) == Span { offset: block.offset, size: block.size }
+      continue
+    }
+
+    expect plain.swap(span, size) == Span { offset: block.offset, size: block.size }
   }
 
   for block in take blocks { allocator.free(block) }

@@ -52,3 +52,9 @@ pub fn Model.resized(self, block: Span, request: Int) -> Span? {
   span = Span { offset: block.offset, size: max(request.ceil_div(smallest), 1) * smallest }
   if @live.any(other => other != block and other.overlaps(span)) { none } else { span }
 }
+
+// Returns the size of the largest block that would be free if a live one were dropped.
+pub fn Model.largest_without(self, block: Span) -> Int {
+  dropped = Model { capacity: @capacity, live: @live.filter(other => other != block) }
+  dropped.free_blocks().map(span => span.size).max() else 0
+}

@@ -48,6 +48,15 @@ pub fn PlainAllocator.resize(edit self, block: Span, request: Int) -> Span? {
   resized
 }
 
+// Tries a drop and then a load on a copy, and keeps that only if the load succeeds.
+pub fn PlainAllocator.swap(edit self, block: Span, request: Int) -> Span? {
+  var attempt = copy self
+  attempt.free(block)
+  swapped = try attempt.allocate(request)
+  self = attempt
+  swapped
+}
+
 fn PlainAllocator.free_aligned(edit self, block: Span) {
   var Span { offset, size } = block
   while @free_blocks.find(Span { offset: offset ^ size, size }) is some(buddy) {
