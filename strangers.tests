@@ -12,7 +12,13 @@ type Slot = Int where 0 <= it <= 2
 // Sizes are from 256 bytes to 4 KiB, so different allocators often hand out the same offsets.
 type Doublings = Int where 0 <= it <= 4
 type Length = Int where 0 <= it <= 16
-type Step = load(Slot, Doublings) | drop(u8) | resize(u8, Length) | replace(Slot, Doublings)
+
+type Step =
+  | load(Slot, Doublings)
+  | drop(u8)
+  | resize(u8, Length)
+  | swap(u8, Length)
+  | replace(Slot, Doublings)
 
 // `maker` is the position in `Rack.allocators` of the one that the block came from.
 data Sound { block: Block, maker: Size }
@@ -38,6 +44,11 @@ fn Rack.after(steps: [Step]) -> Rack {
         index = Int(pick) % rack.sounds.size
         maker = rack.sounds[index].maker
         if rack.in_slot.has(maker) { rack.resize(index, maker, 256 * length) }
+      }
+      :swap(pick, length) => if rack.sounds.size > 0 {
+        index = Int(pick) % rack.sounds.size
+        maker = rack.sounds[index].maker
+        if rack.in_slot.has(maker) { rack.swap(index, maker, 256 * length) }
       }
       :replace(slot, doublings) => {
         rack.allocators[rack.in_slot[slot]] = none
@@ -66,7 +77,13 @@ fn Rack.resize(edit self, index: Size, taker: Size, size: Size) {
   @sounds.insert(index, sound)
 }
 
-type Call = free | trim | grow | reach
+fn Rack.swap(edit self, index: Size, taker: Size, size: Size) {
+  var sound = @sounds.remove(index)
+  @allocator(taker).swap(edit sound.block, size) catch _ {}
+  @sounds.insert(index, sound)
+}
+
+type Call = free | trim | grow | reach | swap
 
 // A panic would lose the rack, so each try sets up its own.
 fn is_taken(steps: [Step], index: Size, taker: Size, call: Call) -> Bool {
@@ -77,6 +94,7 @@ fn is_taken(steps: [Step], index: Size, taker: Size, call: Call) -> Bool {
       :trim => rack.resize(index, taker, 0)
       :grow => rack.resize(index, taker, 4096)
       :reach => _ = rack.allocator(taker).reach(rack.sounds[index].block)
+      :swap => rack.swap(index, taker, 1024)
     }
   }) catch tasks.StopReport(_) {
     return false

@@ -45,6 +45,13 @@ fn main() {
       panic("a block was found where there's none")
     })
 
+    // A refused swap looks at the buddy, wherever that is in the list.
+    repeat(blocks.size, index => {
+      edit block = blocks[index] else panic("a slot is empty")
+      allocator.swap(edit block, 4 * size) catch _ { return }
+      panic("a swap found a block where there's none")
+    })
+
     // In a scattered order, the buddies leave from all over the list.
     var rng = random.new(1)
     rng.shuffle(edit blocks)

@@ -24,6 +24,18 @@ fn grow(edit allocator: Allocator, edit block: Block) {
   if allocator.largest_free() != smallest_block { panic("growth left the wrong room") }
 }
 
+// The only sound takes all of the memory and the least of it by turns.
+fn swap_back_and_forth() {
+  var allocator = Allocator.new(capacity), block = allocator.allocate(smallest_block)
+  repeat("swap", () => {
+    for (size, largest) in [(33 << 20, 0), (smallest_block, 32 << 20)] {
+      allocator.swap(edit block, size)
+      if block.offset != 0 { panic("a swap gave the wrong block") }
+      if allocator.largest_free() != largest { panic("a swap left the wrong room") }
+    }
+  })
+}
+
 fn main() {
   var allocator = Allocator.new(capacity)
   _ = allocator.allocate(smallest_block)
@@ -42,4 +54,13 @@ fn main() {
     allocator.free(next)
     if allocator.largest_free() != capacity / 2 { panic("a drop left the wrong room") }
   })
+
+  var pad = allocator.allocate(smallest_block)
+  repeat("grow and swap", () => {
+    grow(edit allocator, edit pad)
+    allocator.swap(edit pad, smallest_block)
+    if allocator.largest_free() != capacity / 2 { panic("a swap left the wrong room") }
+  })
+
+  swap_back_and_forth()
 }

@@ -51,3 +51,11 @@ refused use-after-move 'var earlier = block' 'allocator.resize(edit block, 768)'
   'allocator.free(earlier)'
 refused use-after-move 'allocator.free(block)' 'allocator.resize(edit block, 768)'
 refused not-public 'allocator.free(allocator.block_at(0, 768))'
+
+# Nor does swapping leave anybody with the old block.
+check 'allocator.swap(edit block, 768)' 'allocator.free(block)' ||
+  give_up "a proper swap didn't compile:"
+
+refused use-after-move 'var earlier = block' 'allocator.swap(edit block, 768)' \
+  'allocator.free(earlier)'
+refused use-after-move 'allocator.free(block)' 'allocator.swap(edit block, 768)'

@@ -28,7 +28,7 @@ fn panics(first_size: Int, second_size: Int) -> Bool {
   false
 }
 
-type Call = free | trim | grow | reach
+type Call = free | trim | grow | reach | swap
 
 // Makes a call on a full memory of 1 KiB, with a large one's block that's been resized from 512.
 fn panics_when_resized(call: Call, size: Int) -> Bool {
@@ -42,6 +42,7 @@ fn panics_when_resized(call: Call, size: Int) -> Bool {
       :trim => small.resize(edit block, 0)
       :grow => small.resize(edit block, 4096) catch _ {}
       :reach => _ = small.reach(block)
+      :swap => small.swap(edit block, 256)
     }
   }) catch tasks.StopReport(_) {
     return true
