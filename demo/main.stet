@@ -26,6 +26,21 @@ fn Keyboard.load(edit self, name: Str, samples: [u8]) {
   @sounds.push(Sound { name, block, length: samples.size })
 }
 
+// Puts a new sound in place of an old one, which stays if there's no room.
+fn Keyboard.swap(edit self, old_name: Str, name: Str, samples: [u8]) {
+  edit sound = @sounds.first_where(each => each.name == old_name) else return
+  @allocator.swap(edit sound.block, samples.size) catch refusal {
+    Console.print("keep {old_name}: {refusal}")
+    return
+  }
+
+  (offset, size) = (sound.block.offset, sound.block.size)
+  @memory[offset..offset + samples.size].copy_from(samples)
+  Console.print("swap {old_name} for {name}: a block of {size} bytes at {offset}")
+  sound.name = name
+  sound.length = samples.size
+}
+
 // Records without knowing how long the player will go on, and stops early if the room runs out.
 fn Keyboard.record(edit self, name: Str, input: [u8]) {
   var block = @allocator.allocate(growth) catch refusal {
@@ -90,7 +105,11 @@ fn main() {
   keyboard.drop("snare")
   keyboard.load("strings", strings)
 
-  // The memory is full now, but trimming the drums makes room for a take.
+  // The memory is full now, but the choir can have the strings' room. The organ needs more.
+  keyboard.swap("strings", "choir", sawtooth(400_000, 150))
+  keyboard.swap("choir", "organ", sawtooth(600_000, 50))
+
+  // Trimming the drums makes room for a take.
   keyboard.trim("drums")
   keyboard.record("voice", sawtooth(100_000, 300))
   keyboard.trim("voice")
@@ -100,5 +119,5 @@ fn main() {
   Console.print(if is_intact { "the drums never changed" } else { "the drums were damaged" })
 
   keyboard.drop("drums")
-  keyboard.drop("strings")
+  keyboard.drop("choir")
 }

@@ -1,6 +1,6 @@
 import system { FakeLog, FakeStdout }
 
-test "the strings fit once the hits are dropped, a take grows, and the drums play through it all" {
+test "sounds are dropped and swapped, a take grows, and the drums play through it all" {
   var stdout = FakeStdout.new()
   code = with Console = edit stdout, Log = FakeLog.new() { main() }
   expect code == 0
@@ -12,6 +12,8 @@ test "the strings fit once the hits are dropped, a take grows, and the drums pla
     drop kick: the largest free block has 262144 bytes
     drop snare: the largest free block has 524288 bytes
     load strings: a block of 524288 bytes at 524288
+    swap strings for choir: a block of 524288 bytes at 524288
+    keep choir: no room to swap for 600000 bytes: the new block can have at most 524288
     trim drums: a block of 353024 bytes
     record voice at 360448: there's room for 163840 bytes
     grow voice: a block of 65536 bytes
@@ -21,7 +23,7 @@ test "the strings fit once the hits are dropped, a take grows, and the drums pla
     drop voice: the largest free block has 131072 bytes
     the drums never changed
     drop drums: the largest free block has 524288 bytes
-    drop strings: the largest free block has 1048576 bytes
+    drop choir: the largest free block has 1048576 bytes
 
     """
 }
@@ -35,4 +37,17 @@ test "a take that runs out of room keeps what it has, and leaves the next sound 
 
   expect keyboard.samples("voice") is some(kept) and kept == voice[..1 << 16]
   expect keyboard.samples("strings") is some(playing) and playing == strings
+}
+
+test "a swap puts the new sound in memory, and one that's refused keeps the old sound" {
+  var keyboard = Keyboard.new(1 << 18)
+  (drums, strings, choir) = (sawtooth(1 << 16, 400), sawtooth(1 << 17, 100), sawtooth(9000, 150))
+  keyboard.load("drums", drums)
+  keyboard.load("strings", strings)
+  keyboard.swap("strings", "choir", choir)
+  keyboard.swap("choir", "organ", sawtooth(200_000, 50))
+
+  expect keyboard.samples("strings") is none and keyboard.samples("organ") is none
+  expect keyboard.samples("choir") is some(kept) and kept == choir
+  expect keyboard.samples("drums") is some(playing) and playing == drums
 }
