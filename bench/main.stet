@@ -56,6 +56,19 @@ fn grow_and_trim(rounds: Size) -> Int {
   2 * rounds
 }
 
+// Swaps the only sound for the largest and the smallest by turns, so each call halves or merges at
+// every level. Returns the number of calls.
+fn swap_back_and_forth(rounds: Size) -> Int {
+  var allocator = Allocator.new(capacity), block = allocator.allocate(1)
+  for _ in 0..rounds {
+    allocator.swap(edit block, capacity)
+    allocator.swap(edit block, 1)
+  }
+
+  if allocator.largest_free() != capacity / 2 { panic("the upper half isn't whole") }
+  2 * rounds
+}
+
 // Sets up a memory of 4 KiB for just one sound, over and over. Returns the number of calls.
 fn tiny_memories(rounds: Size) -> Int {
   for round in 0..rounds {
@@ -87,5 +100,6 @@ fn main() {
   rng.shuffle(edit order)
   report("fill and scatter", () => fill_and_scatter(order, 20))
   report("grow and trim", () => grow_and_trim(5_000_000))
+  report("swap", () => swap_back_and_forth(5_000_000))
   report("tiny memories", () => tiny_memories(2_000_000))
 }
