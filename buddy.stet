@@ -16,7 +16,7 @@ import ./regions {
   region_between, tail_splits_off, whole_is_exact,
 }
 
-part stretches, proofs/units, proofs/room, proofs/stretches
+part stretches, proofs/units, proofs/room, proofs/stretches, proofs/swaps
 
 // A stretch of the memory, for claims to speak of.
 pub type Region = regions.Region
@@ -84,6 +84,27 @@ pub spec fn Allocator.has_room(self, offset: Size, size: Size) -> Bool {
     and offset % size == 0
     and offset + size <= @capacity
     and Region { offset, size }.is_clear_of(@live)
+}
+
+// There'd be room for such a block if this live one were dropped.
+pub spec fn Allocator.has_room_without(self, block: Block, offset: Size, size: Size) -> Bool {
+  size >= 256
+    and size.is_power_of_two()
+    and offset % size == 0
+    and offset + size <= @capacity
+    and every other in @live {
+      other == block.region() or not Region { offset, size }.overlaps(other)
+    }
+}
+
+// There'd be room for a block of this size if this live one were dropped, and for none that's
+// larger.
+pub spec fn Allocator.is_largest_without(self, block: Block, largest: Size) -> Bool {
+  (any offset: Size { @has_room_without(block, offset, largest) }) and every offset: Size {
+    every size: Size {
+      if @has_room_without(block, offset, size) { size <= largest }
+    }
+  }
 }
 
 pub spec fn Allocator.has_marked(self, block: Block) -> Bool {
@@ -457,21 +478,88 @@ pub fn Allocator.reach(self, block: Block) -> Size {
 pub fn Allocator.swap(edit self, edit block: Block, size: Int) fails NoRoomToSwap {
   require size >= 0
 
+  // It never returns for a block that has another mark, and never takes a live one for that.
+  claim (old self).has_marked(old block) and @has_marked(block)
+  spec is_own = (old self).has_marked(old block) and (old self).holds(old block)
+  claim before reject_stranger() { not is_own }
+
+  // It's refused only if there'd be no room without the old block, and then the old sound stays.
+  claim if fails { identical(self, old self) and identical(block, old block) }
+  claim if is_own and fails {
+    every offset: Size {
+      every room: Size { room < size or not @has_room_without(block, offset, room) }
+    }
+  }
+
+  // A refusal has the largest size that there'd be room for.
+  claim if is_own and fails NoRoomToSwap { requested, largest } {
+    requested == size and largest < size and @is_largest_without(block, largest)
+  }
+
+  claim if succeeds {
+    block.size >= max(size, 256) and block.size.is_power_of_two()
+  }
+
+  claim if succeeds { block.size == 256 or block.size < 2 * size }
+  claim if succeeds {
+    block.offset % block.size == 0 and block.offset + block.size <= @capacity
+  }
+
+  claim @free_bytes == old @free_bytes + old block.size - block.size and @capacity == old @capacity
+
+  // No other block changes.
+  claim if succeeds and (old @live).find((old block).region()) is some(index) {
+    @live == (old @live).without(index) + [block.region()]
+      and @is_used_properly == old @is_used_properly
+  }
+
+  // To a drop and a load, it adds two bits and one look at a list for each level.
+  claim FreeLists.is_buddy_free.calls.size <= 4 * level_count(old @capacity)
+  claim FreeLists.is_stocked.calls.size <= 3 * level_count(old @capacity)
+  claim FreeLists.remove_buddy.calls.size + FreeLists.push.calls.size
+    <= 2 * level_count(old @capacity)
+  claim FreeLists.pop.calls.size <= 3
+    and FreeLists.push_first.calls.size < level_count(old @capacity)
+  claim never panics except [reject_stranger]
+  claim terminates
   claim never allocates
   claim never frees
 
   @check_owner(block)
 
   // A refusal changes nothing, and undoing a drop would reorder the lists. So this looks ahead.
-  (start, stop) = (block.offset / smallest_block, (block.offset + block.size) / smallest_block)
-  merged = size_at(highest_if_freed(@lists, start, stop))
-  if size > merged {
-    largest = max(merged, @largest_free())
-    if size > largest { fail NoRoomToSwap { requested: size, largest } }
+  largest = @largest_if_freed(block)
+  if size > largest { fail NoRoomToSwap { requested: size, largest } }
+
+  spec index = @live.find(block.region()) else 0
+  proof if is_own {
+    sum_without(@live, index, region => region.size)
+    sum_le(@live.without(index), _ => 0, region => region.size)
   }
 
   @free(Block { offset: block.offset, size: block.size, mark: block.mark })
+  proof if is_own { freeing_makes_room(old self, self, block, index, largest) }
+
+  // The room that was foreseen is there, so long as the block was live.
   block = @allocate(size) catch _ { reject_stranger() }
+}
+
+// Returns what `largest_free()` would be after `free(block)`.
+fn Allocator.largest_if_freed(self, block: Block) -> Size {
+  proved require block.offset + block.size <= @capacity
+  claim if @holds(block) { @is_largest_without(block, result) }
+  claim FreeLists.is_buddy_free.calls.size <= 2 * level_count(@capacity)
+  claim FreeLists.is_stocked.calls.size <= level_count(@capacity)
+  claim never panics
+
+  (start, stop) = (block.offset / smallest_block, (block.offset + block.size) / smallest_block)
+  spec index = @live.find(block.region()) else 0
+  spec others = if @holds(block) { @live.without(index) } else { @live }
+  proof if @holds(block) { live_comes_last(@lists, @live, index) }
+
+  merged = highest_if_freed(@lists, start, stop, proof_only(others))
+  proof if @holds(block) { largest_is_merged_or_free(self, block, index, merged) }
+  max(size_at(merged), @largest_free())
 }
 
 // Two allocators could draw the same mark, so this checks the range too.

@@ -65,24 +65,59 @@ fn end_of_free(lists: FreeLists, start: Edge, live: ProofOnly<List<Region>>) -> 
 
 // Returns the level of the largest block that freeing a stretch would list, but changes nothing.
 // `low..high` is the blocks of each level that would become wholly free, as in `change_stretch`.
-fn highest_if_freed(lists: FreeLists, start: Edge, stop: Edge) -> Level {
+fn highest_if_freed(
+  lists: FreeLists,
+  start: Edge,
+  stop: Edge,
+  live: ProofOnly<List<Region>>,
+) -> Level {
   proved require start < stop <= lists.length()
+  spec job = Job { change: :freed, stretch: region_between(start, stop), live, top: lists.top() }
+  spec is_proper = job.stretch.is_clear_of(live) and are_exact(lists, job.before())
+  claim result <= lists.top()
+  claim if is_proper { is_highest_changed(job, result) }
+  claim FreeLists.is_buddy_free.calls.size <= 2 * lists.top()
+  claim never panics
 
   top = lists.top()
   var low = start, high = stop
+  proof {
+    any_is_edge(top, start)
+    any_is_edge(top, stop)
+    if is_proper { stretch_changes(job, start, stop) }
+  }
+
   for level in 1..top {
+    invariant is_edge(top, level, low) and is_edge(top, level, high) and low < high
+    invariant if is_proper { changes_just(job, level, low, high) }
+    invariant FreeLists.is_buddy_free.calls.size <= 2 * (level - 1)
+
     length = length_at(level)
+    spec (last_low, last_high) = (low, high)
+    proof {
+      edge_splits_pair(top, level, low)
+      edge_splits_pair(top, level, high)
+      edges_are_apart(top, level, low, high)
+    }
+
     if high & length != 0 {
       high += if lists.is_buddy_free(level, high - length) { length } else { -length }
     }
 
     if low & length != 0 {
+      proof edges_are_apart(top, level, low, high)
       low += if lists.is_buddy_free(level, low) { -length } else { length }
+    }
+
+    proof if is_proper {
+      changes_go_up(lists, job, level, last_low, last_high, low, high)
+      if low == high { changes_stop(job, level, last_low, last_high, low) }
     }
 
     if low == high { return level }
   }
 
+  proof if is_proper { changes_stop(job, top, low, high, 0) }
   top
 }
 

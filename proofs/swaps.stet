@@ -1,0 +1,226 @@
+// Why reading the bits at a block's ends tells how much room there'd be once it was dropped.
+
+part of buddy
+
+// Of this level's blocks, the job changes just those in `low..high`.
+spec fn changes_just(job: Job, level: Level, low: Int, high: Int) -> Bool {
+  opaque
+  every at: Position {
+    if is_block(job.top, level, at) { job.changes(level, at) == (low <= at < high) }
+  }
+}
+
+// The job changes a block of this level, and none that's larger.
+spec fn is_highest_changed(job: Job, level: Level) -> Bool {
+  opaque
+  (any at: Position { is_block(job.top, level, at) and job.changes(level, at) })
+    and every higher: Level {
+      every at: Position {
+        if higher > level and is_block(job.top, higher, at) { not job.changes(higher, at) }
+      }
+    }
+}
+
+proof fn stretch_changes(job: Job, start: Edge, stop: Edge) {
+  require start < stop, job.stretch == region_between(start, stop)
+  require job.stretch.is_clear_of(job.live)
+  claim changes_just(job, 1, start, stop)
+}
+
+// An end that splits a pair moves out if the other half is free, and otherwise in.
+proof fn changes_go_up(
+  lists: FreeLists,
+  job: Job,
+  level: Level,
+  low: Int,
+  high: Int,
+  new_low: Int,
+  new_high: Int,
+) {
+  require job.change == :freed, lists.top() == job.top, are_exact(lists, job.before())
+  require level < job.top, is_edge(job.top, level, low), is_edge(job.top, level, high)
+  require 0 <= low < high <= length_at(job.top), changes_just(job, level, low, high)
+
+  spec length = length_at(level)
+
+  require if is_edge(job.top, level + 1, low) {
+    new_low == low
+  } else {
+    new_low == if lists.has_pair(level, low) { low - length } else { low + length }
+  }
+
+  require if is_edge(job.top, level + 1, high) {
+    new_high == high
+  } else {
+    length <= high
+      and new_high
+        == if lists.has_pair(level, high - length) { high + length } else { high - length }
+  }
+
+  claim changes_just(job, level + 1, new_low, new_high)
+
+  edge_splits_pair(job.top, level, low)
+  edge_splits_pair(job.top, level, high)
+  prove every at: Position {
+    if is_block(job.top, level + 1, at) { job.changes(level + 1, at) == (new_low <= at < new_high) }
+  } by {
+    halves_are_blocks(job.top, level + 1, at, level)
+    buddies_are_halves(job.top, level, at)
+    spec upper = at + length
+    parent_changes(lists, job, level, at)
+    prove job.changes(level, at) == (low <= at < high)
+    prove job.changes(level, upper) == (low <= upper < high)
+    edge_is_block(job.top, level + 1, at)
+    edges_are_apart(job.top, level + 1, at, new_low)
+    edges_are_apart(job.top, level + 1, at, new_high)
+    edges_are_apart(
+      job.top,
+      level + 1,
+      at,
+      if new_low < low { low + length } else { 2 * low - new_low },
+    )
+    edges_are_apart(job.top, level + 1, at, 2 * high - new_high)
+  }
+}
+
+// A block becomes wholly free if both halves do, or if one does and their bit is set.
+proof fn parent_changes(lists: FreeLists, job: Job, level: Level, lower: Position) {
+  require job.change == :freed, lists.top() == job.top, are_exact(lists, job.before())
+  require level < job.top, is_block(job.top, level + 1, lower)
+
+  spec upper = lower + length_at(level)
+  claim upper < max_length and lists.has_pair(level, upper) == lists.has_pair(level, lower)
+  claim job.changes(level + 1, lower)
+    == if job.changes(level, lower) == job.changes(level, upper) {
+      job.changes(level, lower)
+    } else {
+      lists.has_pair(level, lower)
+    }
+
+  halves_are_blocks(job.top, level + 1, lower, level)
+  buddies_are_halves(job.top, level, lower)
+  buddies_are_halves(job.top, level, upper)
+  prove lists.has(level, lower) == job.was_free(level, lower)
+  prove lists.has(level, upper) == job.was_free(level, upper)
+  pair_changes(job, level, lower)
+  pair_changes(job, level, upper)
+}
+
+proof fn changes_stop(job: Job, level: Level, low: Int, high: Int, edge: Int) {
+  require is_edge(job.top, level, low), is_edge(job.top, level, high), low < high
+  require changes_just(job, level, low, high)
+  require level == job.top or (level < job.top and changes_just(job, level + 1, edge, edge))
+  claim is_highest_changed(job, level)
+
+  edge_is_block(job.top, level, low)
+  edge_is_block(job.top, level, high)
+  prove is_block(job.top, level, low) and job.changes(level, low)
+  prove every higher: Level {
+    every at: Position {
+      if higher > level and is_block(job.top, higher, at) { not job.changes(higher, at) }
+    }
+  } by {
+    if higher > level and is_block(job.top, higher, at) {
+      nothing_changes_above(job, level + 1, higher, at)
+    }
+  }
+}
+
+spec fn Allocator.freeing(self, index: Int) -> Job {
+  require 0 <= index < @live.size
+
+  Job { change: :freed, stretch: @live[index], live: @live.without(index), top: @lists.top() }
+}
+
+// The room that a drop leaves was either there before, or is a block that the drop changes.
+proof fn room_is_old_or_changed(
+  allocator: Allocator,
+  block: Block,
+  index: Int,
+  offset: Size,
+  size: Size,
+) {
+  require allocator.is_used_properly, allocator.live.find(block.region()) == index
+
+  spec job = allocator.freeing(index)
+  claim if allocator.has_room_without(block, offset, size)
+      and not allocator.has_room(offset, size) {
+    size == size_at(level_of(size))
+      and is_block(job.top, level_of(size), offset / smallest_block)
+      and job.changes(level_of(size), offset / smallest_block)
+  }
+
+  if allocator.has_room_without(block, offset, size) {
+    block_in_levels(job.top, offset, size)
+    others_are_the_rest(allocator.live, index, Region { offset, size })
+    prove region_at(level_of(size), offset / smallest_block) == Region { offset, size }
+  }
+}
+
+proof fn others_are_the_rest(live: [Region], index: Int, region: Region) {
+  require are_apart(live), 0 <= index < live.size
+  claim region.is_clear_of(live.without(index))
+    == every other in live { other == live[index] or not region.overlaps(other) }
+}
+
+proof fn changed_has_room(
+  allocator: Allocator,
+  block: Block,
+  index: Int,
+  level: Level,
+  at: Position,
+) {
+  require allocator.is_used_properly, allocator.live.find(block.region()) == index
+  require is_block(allocator.lists.top(), level, at), allocator.freeing(index).changes(level, at)
+  claim allocator.has_room_without(block, at * smallest_block, size_at(level))
+
+  block_in_bytes(allocator.lists.top(), level, at)
+  others_are_the_rest(allocator.live, index, region_at(level, at))
+}
+
+proof fn largest_is_merged_or_free(allocator: Allocator, block: Block, index: Int, merged: Level) {
+  require allocator.is_used_properly, allocator.live.find(block.region()) == index
+  require is_highest_changed(allocator.freeing(index), merged)
+
+  spec largest = max(size_at(merged), allocator.largest_free())
+  claim allocator.is_largest_without(block, largest)
+
+  spec job = allocator.freeing(index)
+  unfold is_highest_changed(job, merged)
+  prove every at: Position {
+    if is_block(job.top, merged, at) and job.changes(merged, at) {
+      allocator.has_room_without(block, at * smallest_block, size_at(merged))
+    }
+  } by {
+    changed_has_room(allocator, block, index, merged, at)
+  }
+
+  prove any offset: Size { allocator.has_room_without(block, offset, size_at(merged)) }
+  prove any offset: Size { allocator.has_room_without(block, offset, largest) }
+  prove every offset: Size {
+    every size: Size {
+      if allocator.has_room_without(block, offset, size) { size <= largest }
+    }
+  } by {
+    room_is_old_or_changed(allocator, block, index, offset, size)
+  }
+}
+
+proof fn freeing_makes_room(
+  before: Allocator,
+  after: Allocator,
+  block: Block,
+  index: Int,
+  largest: Size,
+) {
+  require before.is_used_properly, before.live.find(block.region()) == index
+  require after.is_used_properly, after.live == before.live.without(index)
+  require after.capacity == before.capacity, before.is_largest_without(block, largest)
+  claim after.largest_free() >= max(largest, 256)
+
+  prove every offset: Size {
+    if before.has_room_without(block, offset, largest) { after.has_room(offset, largest) }
+  } by {
+    others_are_the_rest(before.live, index, Region { offset, size: largest })
+  }
+}
