@@ -3,9 +3,9 @@
 
 import ./buddy { Allocator, BadCapacity, Block }
 
-// A load has the sound's size, and a drop says which of the loaded sounds goes. A resize says
-// which one, and then its new size.
-pub type Cue = load(Size) | drop(Size) | resize(Size, Size)
+// A load has the sound's size, and a drop says which of the loaded sounds goes. A resize or a
+// swap says which one, and then its new size.
+pub type Cue = load(Size) | drop(Size) | resize(Size, Size) | swap(Size, Size)
 
 // Plays any cues in any memory, and panics if a rule is broken. The claim proves that neither these
 // checks nor the allocator ever do. The checks read the real blocks, and share no helper with the
@@ -40,6 +40,9 @@ pub fn perform(capacity: Int, cues: [Cue]) fails BadCapacity {
       }
       :resize(index, size) => if index < loaded.size {
         resize_checked(edit allocator, edit loaded, index, size)
+      }
+      :swap(index, size) => if index < loaded.size {
+        swap_checked(edit allocator, edit loaded, index, size)
       }
     }
   }
@@ -82,6 +85,73 @@ fn resize_checked(edit allocator: Allocator, edit loaded: List<Block>, index: Si
     is_apart = offset + block.size <= other.offset or offset >= other.offset + other.size
     if at != index and not is_apart { panic("two blocks overlap") }
   }
+}
+
+// Swaps one of the loaded blocks, and panics if that breaks a rule. The new block goes last.
+fn swap_checked(edit allocator: Allocator, edit loaded: List<Block>, index: Size, size: Size) {
+  proved require holds_all(allocator, loaded) and index < loaded.size
+  claim holds_all(allocator, loaded)
+  claim allocator.capacity == old allocator.capacity and loaded.size == old loaded.size
+  claim never panics
+
+  prove allocator.live.find(loaded[index].region()) == index
+  (offset, old_size) = (loaded[index].offset, loaded[index].size)
+  allocator.swap(edit loaded[index], size) catch _ {
+    if loaded[index].offset != offset or loaded[index].size != old_size {
+      panic("a refusal changed the block")
+    }
+
+    return
+  }
+
+  block = loaded.remove(index)
+  if block.size < size { panic("a block is too small") }
+  if block.offset % block.size != 0 { panic("a block isn't aligned") }
+  if block.offset + block.size > allocator.capacity { panic("a block reaches outside the memory") }
+  for at, other in loaded {
+    prove not allocator.live[at].overlaps(allocator.live[loaded.size])
+    is_before = block.offset + block.size <= other.offset
+    is_after = block.offset >= other.offset + other.size
+    if not (is_before or is_after) { panic("two blocks overlap") }
+  }
+
+  loaded.push(block)
+}
+
+// Swaps a block in one allocator, and drops and loads in its twin. They succeed or fail together.
+// If they succeed, the twins are still alike in every way, so no later call can tell them apart.
+pub fn swap_is_drop_and_load(
+  take allocator: Allocator,
+  take block: Block,
+  take twin: Allocator,
+  take twin_block: Block,
+  size: Size,
+) -> ProofOnly<Bool> {
+  proved require identical(allocator, twin) and identical(block, twin_block)
+  proved require allocator.holds(block) and allocator.has_marked(block)
+  claim result
+
+  twin.free(twin_block)
+  prove every offset: Size {
+    every room: Size {
+      twin.has_room(offset, room) == allocator.has_room_without(block, offset, room)
+    }
+  }
+
+  allocator.swap(edit block, size) catch refusal {
+    prove refusal.largest == twin.largest_free()
+    _ = twin.allocate(size) catch twin_refusal {
+      return proof_only(refusal.largest == twin_refusal.largest_free)
+    }
+
+    return proof_only(false)
+  }
+
+  prove twin.largest_free() >= max(size, 1)
+  loaded = twin.allocate(size) catch _ { return proof_only(false) }
+  prove identical(block, loaded)
+  prove identical(allocator, twin)
+  proof_only(identical(block, loaded) and identical(allocator, twin))
 }
 
 // A live block is never taken for a stranger's.
