@@ -149,7 +149,6 @@ pub fn swap_is_drop_and_load(
 
   prove twin.largest_free() >= max(size, 1)
   loaded = twin.allocate(size) catch _ { return proof_only(false) }
-  prove identical(block, loaded)
   prove identical(allocator, twin)
   proof_only(identical(block, loaded) and identical(allocator, twin))
 }

@@ -81,12 +81,6 @@ fn highest_if_freed(
 
   top = lists.top()
   var low = start, high = stop
-  proof {
-    any_is_edge(top, start)
-    any_is_edge(top, stop)
-    if is_proper { stretch_changes(job, start, stop) }
-  }
-
   for level in 1..top {
     invariant is_edge(top, level, low) and is_edge(top, level, high) and low < high
     invariant if is_proper { changes_just(job, level, low, high) }
@@ -105,7 +99,6 @@ fn highest_if_freed(
     }
 
     if low & length != 0 {
-      proof edges_are_apart(top, level, low, high)
       low += if lists.is_buddy_free(level, low) { -length } else { length }
     }
 

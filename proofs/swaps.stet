@@ -21,12 +21,6 @@ spec fn is_highest_changed(job: Job, level: Level) -> Bool {
     }
 }
 
-proof fn stretch_changes(job: Job, start: Edge, stop: Edge) {
-  require start < stop, job.stretch == region_between(start, stop)
-  require job.stretch.is_clear_of(job.live)
-  claim changes_just(job, 1, start, stop)
-}
-
 // An end that splits a pair moves out if the other half is free, and otherwise in.
 proof fn changes_go_up(
   lists: FreeLists,
@@ -65,21 +59,9 @@ proof fn changes_go_up(
     if is_block(job.top, level + 1, at) { job.changes(level + 1, at) == (new_low <= at < new_high) }
   } by {
     halves_are_blocks(job.top, level + 1, at, level)
-    buddies_are_halves(job.top, level, at)
-    spec upper = at + length
     parent_changes(lists, job, level, at)
-    prove job.changes(level, at) == (low <= at < high)
-    prove job.changes(level, upper) == (low <= upper < high)
-    edge_is_block(job.top, level + 1, at)
     edges_are_apart(job.top, level + 1, at, new_low)
     edges_are_apart(job.top, level + 1, at, new_high)
-    edges_are_apart(
-      job.top,
-      level + 1,
-      at,
-      if new_low < low { low + length } else { 2 * low - new_low },
-    )
-    edges_are_apart(job.top, level + 1, at, 2 * high - new_high)
   }
 }
 
@@ -100,8 +82,6 @@ proof fn parent_changes(lists: FreeLists, job: Job, level: Level, lower: Positio
   halves_are_blocks(job.top, level + 1, lower, level)
   buddies_are_halves(job.top, level, lower)
   buddies_are_halves(job.top, level, upper)
-  prove lists.has(level, lower) == job.was_free(level, lower)
-  prove lists.has(level, upper) == job.was_free(level, upper)
   pair_changes(job, level, lower)
   pair_changes(job, level, upper)
 }
@@ -112,9 +92,6 @@ proof fn changes_stop(job: Job, level: Level, low: Int, high: Int, edge: Int) {
   require level == job.top or (level < job.top and changes_just(job, level + 1, edge, edge))
   claim is_highest_changed(job, level)
 
-  edge_is_block(job.top, level, low)
-  edge_is_block(job.top, level, high)
-  prove is_block(job.top, level, low) and job.changes(level, low)
   prove every higher: Level {
     every at: Position {
       if higher > level and is_block(job.top, higher, at) { not job.changes(higher, at) }
@@ -153,7 +130,6 @@ proof fn room_is_old_or_changed(
   if allocator.has_room_without(block, offset, size) {
     block_in_levels(job.top, offset, size)
     others_are_the_rest(allocator.live, index, Region { offset, size })
-    prove region_at(level_of(size), offset / smallest_block) == Region { offset, size }
   }
 }
 
@@ -175,7 +151,6 @@ proof fn changed_has_room(
   claim allocator.has_room_without(block, at * smallest_block, size_at(level))
 
   block_in_bytes(allocator.lists.top(), level, at)
-  others_are_the_rest(allocator.live, index, region_at(level, at))
 }
 
 proof fn largest_is_merged_or_free(allocator: Allocator, block: Block, index: Int, merged: Level) {
@@ -186,7 +161,6 @@ proof fn largest_is_merged_or_free(allocator: Allocator, block: Block, index: In
   claim allocator.is_largest_without(block, largest)
 
   spec job = allocator.freeing(index)
-  unfold is_highest_changed(job, merged)
   prove every at: Position {
     if is_block(job.top, merged, at) and job.changes(merged, at) {
       allocator.has_room_without(block, at * smallest_block, size_at(merged))
@@ -195,8 +169,6 @@ proof fn largest_is_merged_or_free(allocator: Allocator, block: Block, index: In
     changed_has_room(allocator, block, index, merged, at)
   }
 
-  prove any offset: Size { allocator.has_room_without(block, offset, size_at(merged)) }
-  prove any offset: Size { allocator.has_room_without(block, offset, largest) }
   prove every offset: Size {
     every size: Size {
       if allocator.has_room_without(block, offset, size) { size <= largest }
