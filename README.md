@@ -29,11 +29,39 @@ fn main() {
 | `allocate(size)` | Returns a `Block`, with its `offset` and `size`, or fails with `NoRoom`. The size is rounded up to a power of two, and to at least 256. A negative size panics. |
 | `resize(edit block, size)` | Trims or grows the block in place, or fails with `OutOfReach`, which has the size asked for and the block's reach. The size is rounded up to a multiple of 256, and to at least 256. A negative size panics. |
 | `reach(block)` | The largest size that the block could have now: from its offset to the next live block, or else to the end of the memory. |
+| `swap(edit block, size)` | Frees the block and replaces it with what `allocate(size)` then returns. Or it fails with `NoRoomToSwap`, which has the size asked for and the `largest` that it could have had, and you keep the old block. A negative size panics. |
 | `free(block)` | Takes all of the block back, and merges it with its free buddies. |
 | `largest_free()` | The size of the largest free block, or 0 if there's none. |
 | `free_bytes`, `capacity` | The total size of the free blocks, and of the memory. |
 
-A `Block` can't be copied or made up, and only `resize` changes it, so returning one twice or with the wrong size doesn't compile. Two things are up to you. A block that you never free stays in use. And `free`, `resize` and `reach` panic on another allocator's block, so if you replace an allocator, don't give its blocks to the new one. Blocks aren't cleared between sounds, and nor are the bytes that one grows into.
+A `Block` can't be copied or made up, and only `resize` and `swap` change it, so returning one twice or with the wrong size doesn't compile. Two things are up to you. A block that you never free stays in use. And `free`, `resize`, `reach` and `swap` panic on another allocator's block, so if you replace an allocator, don't give its blocks to the new one. Blocks aren't cleared between sounds, and nor are the bytes that one grows into.
+
+## Swapping a pad's sound
+A swap is a drop and then a load, so the old sound's room counts for the new one.
+
+```stet
+import keyboard/buddy { Allocator }
+
+fn main() {
+  var allocator = Allocator.new(1 << 20), pad = allocator.allocate(441_000)
+  drums = allocator.allocate(352_800)  // The memory is full now.
+
+  for size in [400_000, 600_000] {  // The second is refused.
+    allocator.swap(edit pad, size) catch refusal {
+      Console.print("{refusal}")  // The old block is still yours, so its sound can play on.
+      continue
+    }
+
+    // Copy the new sound to your memory here.
+    Console.print("{pad.size} bytes at {pad.offset}")  // 524288 bytes at 0
+  }
+
+  allocator.free(pad)
+  allocator.free(drums)
+}
+```
+
+The new block may lie where the old one did, or somewhere else, so read its offset again. Nothing is copied or cleared. A swap is refused just when the load would be, but then it drops nothing and changes nothing. The new block is an aligned power of two, so a resized block may be refused even the size that it has.
 
 ## Recording a take
 Start with a block, grow it as the player goes on, and trim it when they stop.
@@ -66,13 +94,14 @@ Trimming always succeeds, and the bytes past the new end are free at once. Growi
 
 **The catch:** hits that settle in a loop's trimmed tail keep its large block from forming again until they go too. So trimming every sound can make a long run of swaps worse.
 
-demo/main.stet is a small keyboard that swaps sounds, and records, grows and trims a take, while a loop plays. To run it: `stet build demo/main.stet -o tmp/demo && tmp/demo`.
+demo/main.stet is a small keyboard that loads, drops and swaps sounds, and records, grows and trims a take, while a loop plays. To run it: `stet build demo/main.stet -o tmp/demo && tmp/demo`.
 
 ## How it works
 - **A free list for each size** (free_lists.stet), linked both ways, so a block can leave from the middle when its buddy comes back.
 - **One bit for each pair of buddies,** flipped as either half is taken or returned. If a block comes back and finds it set, both halves are free and they merge.
 - **The links and bits are in a table of their own,** and not in the free blocks, so the sound memory can be on another chip. It has 8 bytes for each pair, which is 1/32 of the memory's size: 2 MiB for 64 MiB. `Allocator.new` sets it up. A table of half that size is possible, but calls took about 20% longer with one.
 - **Resizing flips the same bits** (stretches.stet). However many bytes change hands, only the pair at each end of them needs any work at each level. Free blocks stay aligned powers of two, so a resized block may go back as several.
+- **A swap reads those bits first,** to see how far the old block would merge. It only drops the block once it knows that the load will succeed.
 
 Most loads and drops neither halve nor merge, and those run no loop. All other calls do a fixed amount of work at each level that they pass. These times are for 64 MiB, which has 19 levels, on one core of a server. To get yours: `stet build bench/main.stet -o tmp/bench && tmp/bench`.
 
@@ -83,36 +112,41 @@ Most loads and drops neither halve nor merge, and those run no loop. All other c
 | Halving or merging at every level, in every call | 10 million | 0.5 s | 50 ns |
 | Growing a block over nearly all of the memory, and trimming it again | 10 million | 0.9 s | 90 ns |
 
+The bench also times a swap that halves or merges at every level. It takes about twice as long as a load or a drop that does.
+
 ## What's proved
 These hold for every capacity up to 512 GiB, and any order of calls.
 - `Allocator.new` accepts exactly the capacities above, and `largest_free()` and `free_bytes` start as the whole capacity.
 - A new block's size is the smallest power of two, from 256 up, that holds the request. It starts at a multiple of that size, and ends inside the memory.
 - A request is refused exactly when `largest_free()` is 0 or less than the size asked for, and a refusal changes nothing.
 - `resize` never changes a block's offset, and never refuses to trim. The new size is the smallest multiple of 256, from 256 up, that holds the request. A refusal changes nothing, and nor does asking for the size that the block has.
+- A swap's new block has the size and alignment of any new block. A refused swap changes neither the allocator nor the old block.
 - `free_bytes` falls and rises by exactly each block's size, or by how much that changed. After freeing a block that's an aligned power of two, as all are until they're resized, `largest_free()` is at least its size.
 - Nothing panics, but for a negative size and the checks for a stranger's block.
-- `allocate`, `resize`, `reach`, `free` and `largest_free()` always end. `allocate` looks at each size level's list at most twice, and `largest_free()` once. `allocate` halves, and `free` merges an aligned power of two, at most once for each level. `resize`, and `free` of any other block, read at most two bits and make two edits of a list for each level. `reach` and `resize` look for at most two free blocks for each. That each of those steps is short is only tested.
-- The compiler also checks that `allocate`, `resize`, `reach` and `free` don't use the heap.
+- `allocate`, `resize`, `reach`, `swap`, `free` and `largest_free()` always end. `allocate` looks at each size level's list at most twice, and `largest_free()` once. `allocate` halves, and `free` merges an aligned power of two, at most once for each level. `resize`, and `free` of any other block, read at most two bits and make two edits of a list for each level. `reach` and `resize` look for at most two free blocks for each. `swap` reads at most four bits, looks at a list three times and makes three edits of one for each level, and takes at most three blocks from a list's front. That each of those steps is short is only tested.
+- The compiler also checks that `allocate`, `resize`, `reach`, `swap` and `free` don't use the heap.
 - The table's links and bits always form proper lists, and each edit of a list gets what it relies on, such as a clear bit or an empty list.
 
-These hold as long as each block is only given to the allocator that it came from. `free`, `resize` and `reach` check that on every call, by a random number of 63 bits that each block carries, and are proved to take no block with another number.
-- Live blocks never overlap or reach outside the memory, and resizing one changes no other.
+These hold as long as each block is only given to the allocator that it came from. `free`, `resize`, `reach` and `swap` check that on every call, by a random number of 63 bits that each block carries, and are proved to take no block with another number.
+- Live blocks never overlap or reach outside the memory, and resizing or swapping one changes no other.
 - Growth is refused exactly when a byte that it needs is in a live block or outside the memory.
 - `reach` is the distance from a block's offset to the next live block, or else to the end of the memory.
+- A swap that succeeds gives the same block as `free` and then `allocate`, and leaves the allocator exactly as they would.
+- A swap is refused exactly when that `allocate` would be. The refusal has the size asked for, and the size of the largest aligned block that would fit once the old one was dropped.
 - No room is lost. `free_bytes` is the capacity less the live blocks, and `largest_free()` is the size of the largest aligned block that would fit between them. So a request is refused only if no such block would hold it.
 - Free buddies always merge, so the memory is one whole block again once everything is dropped, however it was resized.
-- `free` and `reach` never panic, and `resize` only does for a negative size.
+- `free` and `reach` never panic, and `resize` and `swap` only do for a negative size.
 
 The proofs say nothing about the sound memory, which the allocator never sees, so keeping each sound inside its block is up to you. Nor do they cover the heap running out in `Allocator.new`, which stops the program.
 
-To read the claims, start with proved.stet, which plays any performance through the public calls. buddy.stet has the claims of each call, regions.stet says what a free block is, and proofs/ has the lemmas. Your own `stet prove` repeats some of these proofs, which takes about half a minute the first time.
+To read the claims, start with proved.stet, which plays any performance through the public calls. buddy.stet has the claims of each call, regions.stet says what a free block is, and proofs/ has the lemmas. Your own `stet prove` repeats some of these proofs, which takes up to a minute the first time.
 
 ## What's only tested
 - Which free block a request gets: the lower part of the smallest that holds it, and of those the one that became free last. What a trim, a growth or a drop leaves became free in that call, and of two of one size, the lower is used first.
-- No step walks a list. test/long_lists.stet makes each kind of call beside a list of millions of blocks, and gives up if that's slow. test/long_stretches.stet does the same for a block of nearly 64 MiB, which it grows, trims and drops a million times.
+- No step walks a list. test/long_lists.stet makes each kind of call beside a list of millions of blocks, and gives up if that's slow. test/long_stretches.stet does the same for a block of nearly 64 MiB, which it grows, trims, swaps and drops a million times.
 - The whole table is mapped in `Allocator.new`. test/mapped_table.stet counts page faults, on Linux. The pages aren't locked, so a system that swaps could still take them away.
 - Different allocators draw different numbers, so that a stranger's block panics (strangers.tests). That's a matter of chance, and needs a working `Random`. If two did draw the same, a block that's out of range would still panic (test/stranger_block.stet), but any other could lead to two sounds getting the same bytes.
-- A block can't be copied, made up or changed except by `resize`, and an allocator can't be copied. The proofs rely on that, and test/misuse.sh has the compiler refuse each of them.
-- What `NoRoom`, `OutOfReach` and `BadCapacity` hold, and their messages.
+- A block can't be copied, made up or changed except by `resize` or `swap`, and an allocator can't be copied. The proofs rely on that, and test/misuse.sh has the compiler refuse each of them.
+- What `NoRoom`, `OutOfReach` and `BadCapacity` hold, and the message of each failure.
 
 The tests compare the lists and bits with a model (model.tests) after every call, on generated runs and in every reachable state of a memory of eight smallest blocks, with resizing and without. There, through a whole song and in a memory of 512 GiB, each answer also has to be exactly that of a plain allocator (plain.tests). The tests of that memory reserve 16 GiB for its table, but touch only a few pages. test/full_performance.stet checks each load, drop and refusal of 100 songs against a map of which sound is where. Times are measured, and not proved.
