@@ -115,17 +115,17 @@ Most loads and drops neither halve nor merge, and those run no loop. All other c
 The bench also times a swap that halves or merges at every level. It takes about twice as long as a load or a drop that does.
 
 ## What's proved
-These hold for every capacity up to 512 GiB, and any order of calls.
+These hold for every capacity up to 512 GiB, and any order of calls. An *aligned* block is one whose size is a power of two, and whose offset is a multiple of that size.
 - `Allocator.new` accepts exactly the capacities above, and `largest_free()` and `free_bytes` start as the whole capacity.
-- A new block's size is the smallest power of two, from 256 up, that holds the request. It starts at a multiple of that size, and ends inside the memory.
-- A request is refused exactly when `largest_free()` is 0 or less than the size asked for, and a refusal changes nothing.
-- `resize` never changes a block's offset, and never refuses to trim. The new size is the smallest multiple of 256, from 256 up, that holds the request. A refusal changes nothing, and nor does asking for the size that the block has.
-- A swap's new block has the size and alignment of any new block. A refused swap changes neither the allocator nor the old block.
-- `free_bytes` falls and rises by exactly each block's size, or by how much that changed. After freeing a block that's an aligned power of two, as all are until they're resized, `largest_free()` is at least its size.
-- Nothing panics, but for a negative size and the checks for a stranger's block.
-- `allocate`, `resize`, `reach`, `swap`, `free` and `largest_free()` always end. `allocate` looks at each size level's list at most twice, and `largest_free()` once. `allocate` halves, and `free` merges an aligned power of two, at most once for each level. `resize`, and `free` of any other block, read at most two bits and make two edits of a list for each level. `reach` and `resize` look for at most two free blocks for each. `swap` reads at most four bits, looks at a list three times and makes three edits of one for each level, and takes at most three blocks from a list's front. That each of those steps is short is only tested.
-- The compiler also checks that `allocate`, `resize`, `reach`, `swap` and `free` don't use the heap.
-- The table's links and bits always form proper lists, and each edit of a list gets what it relies on, such as a clear bit or an empty list.
+- A block from `allocate` or `swap` is aligned, and inside the memory. Its size is the smallest power of two, from 256 up, that holds the request.
+- `allocate` is refused exactly when `largest_free()` is 0 or less than the size asked for.
+- `resize` never moves a block, and never refuses to trim. The new size is the smallest multiple of 256, from 256 up, that holds the request. Asking for the size that the block has changes nothing.
+- A refused `allocate`, `resize` or `swap` changes neither the allocator nor your block.
+- `free_bytes` falls and rises by exactly each block's size, or by how much that changed. After freeing an aligned block, `largest_free()` is at least its size.
+- Nothing panics, but for a negative size and the checks for another allocator's block.
+- `allocate`, `resize`, `reach`, `swap`, `free` and `largest_free()` always end, and the first five never use the heap.
+- Each of those calls searches, halves and merges in a few steps for each size level. The proofs count only those steps. That each is short, and that a call does no other slow work, is only tested.
+- The allocator's table always holds proper lists, and bits that agree with them.
 
 These hold as long as each block is only given to the allocator that it came from. `free`, `resize`, `reach` and `swap` check that on every call, by a random number of 63 bits that each block carries, and are proved to take no block with another number.
 - Live blocks never overlap or reach outside the memory, and resizing or swapping one changes no other.
@@ -133,7 +133,7 @@ These hold as long as each block is only given to the allocator that it came fro
 - `reach` is the distance from a block's offset to the next live block, or else to the end of the memory.
 - A swap that succeeds gives the same block as `free` and then `allocate`, and leaves the allocator exactly as they would.
 - A swap is refused exactly when that `allocate` would be. The refusal has the size asked for, and the size of the largest aligned block that would fit once the old one was dropped.
-- No room is lost. `free_bytes` is the capacity less the live blocks, and `largest_free()` is the size of the largest aligned block that would fit between them. So a request is refused only if no such block would hold it.
+- `free_bytes` is the capacity less the live blocks, and `largest_free()` is the size of the largest aligned block that would fit between them. So a load is refused only if no aligned block that holds it would fit, though there may be a longer gap that isn't aligned.
 - Free buddies always merge, so the memory is one whole block again once everything is dropped, however it was resized.
 - `free` and `reach` never panic, and `resize` and `swap` only do for a negative size.
 
@@ -143,7 +143,7 @@ To read the claims, start with proved.stet, which plays any performance through 
 
 ## What's only tested
 - Which free block a request gets: the lower part of the smallest that holds it, and of those the one that became free last. What a trim, a growth or a drop leaves became free in that call, and of two of one size, the lower is used first.
-- No step walks a list. test/long_lists.stet makes each kind of call beside a list of millions of blocks, and gives up if that's slow. test/long_stretches.stet does the same for a block of nearly 64 MiB, which it grows, trims, swaps and drops a million times.
+- No call walks a list, or does work for each byte of a block. test/long_lists.stet makes each kind of call beside a list of millions of blocks, and gives up if that's slow. test/long_stretches.stet does the same for a block of nearly 64 MiB, which it grows, trims, swaps and drops a million times.
 - The whole table is mapped in `Allocator.new`. test/mapped_table.stet counts page faults, on Linux. The pages aren't locked, so a system that swaps could still take them away.
 - Different allocators draw different numbers, so that a stranger's block panics (strangers.tests). That's a matter of chance, and needs a working `Random`. If two did draw the same, a block that's out of range would still panic (test/stranger_block.stet), but any other could lead to two sounds getting the same bytes.
 - A block can't be copied, made up or changed except by `resize` or `swap`, and an allocator can't be copied. The proofs rely on that, and test/misuse.sh has the compiler refuse each of them.
