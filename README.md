@@ -40,19 +40,30 @@ A `Block` can't be copied or made up, and only `resize` and `swap` change it, so
 A swap is a drop and then a load, so the old sound's room counts for the new one.
 
 ```stet
-import keyboard/buddy { Allocator }
+import keyboard/buddy { Allocator, Block }
+
+// Returns false if there's no room. The old block is then still yours, so its sound can play on.
+pub fn change_pad(
+  edit allocator: Allocator,
+  edit memory: [u8],
+  edit pad: Block,
+  sound: [u8],
+) -> Bool {
+  allocator.swap(edit pad, sound.size) catch refusal {
+    Console.print("keep pad: {refusal}")
+    return false
+  }
+
+  memory[pad.offset..pad.offset + sound.size].copy_from(sound)
+  true
+}
 
 fn main() {
-  var allocator = Allocator.new(1 << 20), pad = allocator.allocate(441_000)
+  var allocator = Allocator.new(1 << 20), memory = List.filled(1 << 20, u8(0))
+  var pad = allocator.allocate(441_000)
   drums = allocator.allocate(352_800)  // The memory is full now.
 
-  for size in [400_000, 600_000] {  // The second is refused.
-    allocator.swap(edit pad, size) catch refusal {
-      Console.print("{refusal}")  // The old block is still yours, so its sound can play on.
-      continue
-    }
-
-    // Copy the new sound to your memory here.
+  if change_pad(edit allocator, edit memory, edit pad, List.filled(400_000, u8(127))) {
     Console.print("{pad.size} bytes at {pad.offset}")  // 524288 bytes at 0
   }
 
@@ -67,26 +78,54 @@ The new block may lie where the old one did, or somewhere else, so read its offs
 Start with a block, grow it as the player goes on, and trim it when they stop.
 
 ```stet
-import keyboard/buddy { Allocator }
+import keyboard/buddy { Allocator, Block }
 
-fn main() {
-  var allocator = Allocator.new(64 << 20), recording = allocator.allocate(64 << 10), length = 0
-  Console.print("room for {allocator.reach(recording)} bytes")  // room for 67108864 bytes
+pub data Take { block: Block, length: Size = 0 }
 
-  for _ in 0..100 {  // The player stops after 100 buffers of 4,410 bytes.
-    if length + 4410 > recording.size {
-      allocator.resize(edit recording, recording.size + (64 << 10)) catch refusal {
-        Console.print("{refusal}")  // The block is still yours, just as it was.
-        break
-      }
-    }
+// Returns none if there's no room.
+pub fn Take.begin(edit allocator: Allocator) -> Take? {
+  block = allocator.allocate(64 << 10) catch _ { return none }
+  Take { block }
+}
 
-    length += 4410  // Copy the buffer to your memory here.
+// Returns false if the room has run out, and the take has to stop.
+pub fn Take.add(edit self, edit allocator: Allocator, edit memory: [u8], buffer: [u8]) -> Bool {
+  if @length + buffer.size > @block.size {
+    allocator.resize(edit @block, @block.size + (64 << 10)) catch _ { return false }
   }
 
-  allocator.resize(edit recording, length)
-  Console.print("{recording.size} bytes at {recording.offset}")  // 441088 bytes at 0
-  allocator.free(recording)
+  start = @block.offset + @length
+  memory[start..start + buffer.size].copy_from(buffer)
+  @length += buffer.size
+  true
+}
+
+pub fn Take.end(edit self, edit allocator: Allocator) {
+  allocator.resize(edit @block, @length) catch _ { panic("trimming always succeeds") }
+}
+
+pub fn record(edit allocator: Allocator, edit memory: [u8], played: [u8]) -> Take? {
+  var recording = Take.begin(edit allocator) else {
+    Console.print("skip take: there's no room")
+    return none
+  }
+
+  for buffer in played.chunks(4410) {  // A real keyboard gets these one at a time.
+    if not recording.add(edit allocator, edit memory, buffer) {
+      Console.print("stop take: the room ran out after {recording.length} bytes")
+      break
+    }
+  }
+
+  recording.end(edit allocator)
+  recording
+}
+
+fn main() {
+  var allocator = Allocator.new(64 << 20), memory = List.filled(64 << 20, u8(0))
+  voice = record(edit allocator, edit memory, List.filled(441_000, u8(127))) else return
+  Console.print("{voice.block.size} bytes at {voice.block.offset}")  // 441088 bytes at 0
+  allocator.free(take voice.block)
 }
 ```
 
