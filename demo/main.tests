@@ -1,4 +1,8 @@
+// Callers copy both the demo and README.md's examples, so the two are held to the same rules here,
+// on the demo's keyboard.
+
 import system { FakeLog, FakeStdout }
+import ../examples/recording { Take }
 
 test "sounds are dropped and swapped, a take grows, and the drums play through it all" {
   var stdout = FakeStdout.new()
@@ -50,4 +54,121 @@ test "a swap puts the new sound in memory, and one that's refused keeps the old 
   expect keyboard.samples("strings") is none and keyboard.samples("organ") is none
   expect keyboard.samples("choir") is some(kept) and kept == choir
   expect keyboard.samples("drums") is some(playing) and playing == drums
+}
+
+type Way = readme | demo
+
+// Records a sound named "take", and returns what the player was told.
+fn Keyboard.record_in(edit self, way: Way, played: [u8]) -> Text {
+  var stdout = FakeStdout.new()
+  with Console = edit stdout {
+    match way {
+      :readme => if recording.record(edit @allocator, edit @memory, played) is some(ended) {
+        @keep(ended)
+      }
+      :demo => @record("take", played)
+    }
+  }
+
+  stdout.out.utf8_lossy()
+}
+
+fn Keyboard.keep(edit self, take ended: Take) {
+  Take { block, length } = take ended
+  @sounds.push(Sound { name: "take", block, length })
+}
+
+// Records in README.md's way, and does something else before each buffer, given its number.
+fn Keyboard.record_while(edit self, played: [u8], meanwhile: fn(edit Keyboard, Int)) {
+  var voice = Take.begin(edit @allocator) else return
+  for number, buffer in played.chunks(4410) {
+    meanwhile(edit self, number)
+    if not voice.add(edit @allocator, edit @memory, buffer) { break }
+  }
+
+  voice.end(edit @allocator)
+  @keep(voice)
+}
+
+fn Keyboard.plays(self, name: Str, expected: [u8]) -> Bool {
+  @samples(name) is some(samples) and samples == expected
+}
+
+fn Keyboard.place(self, name: Str) -> Text? {
+  sound = try @sounds.first_where(each => each.name == name)
+  "{sound.block.size} bytes at {sound.block.offset}"
+}
+
+test "a take is kept whole in a nearly empty memory" {
+  var keyboard = Keyboard.new(64 << 20)
+  voice = sawtooth(441_000, 307)
+  keyboard.load("kick", sawtooth(12_000, 800))
+  keyboard.load("bass", sawtooth(100_000, 400))
+  _ = keyboard.record_in(each(Way.all), voice)
+
+  expect keyboard.place("take") == "441088 bytes at 33554432"
+  expect keyboard.plays("take", voice)
+}
+
+test "a load during a take gets another block" {
+  var keyboard = Keyboard.new(64 << 20)
+  (voice, hit) = (sawtooth(441_000, 307), sawtooth(12_000, 220))
+  keyboard.load("kick", sawtooth(12_000, 800))
+  keyboard.load("bass", sawtooth(100_000, 400))
+  keyboard.record_while(voice, (edit busy, number) => if number == 1 { busy.load("hit", hit) })
+
+  expect keyboard.place("take") == "441088 bytes at 33554432"
+  expect keyboard.place("hit") == "16384 bytes at 16384"
+  expect keyboard.plays("take", voice) and keyboard.plays("hit", hit)
+}
+
+test "a load is refused while a take holds all of the memory, and succeeds afterward" {
+  var keyboard = Keyboard.new(64 << 20), stdout = FakeStdout.new()
+  (voice, hit) = (sawtooth(441_000, 307), sawtooth(12_000, 220))
+  with Console = edit stdout {
+    keyboard.record_while(voice, (edit busy, number) => if number == 1 { busy.load("hit", hit) })
+    keyboard.load("hit", hit)
+  }
+
+  expect keyboard.place("take") == "441088 bytes at 0"
+  expect keyboard.plays("take", voice)
+  expect stdout.out.utf8_lossy() == """
+    skip hit: no room for 12000 bytes: the largest free block has 0
+    load hit: a block of 16384 bytes at 442368
+
+    """
+}
+
+test "a take gives back what it didn't use" {
+  var keyboard = Keyboard.new(64 << 20)
+  voice = sawtooth(441_000, 307)
+  _ = keyboard.record_in(each(Way.all), voice)
+  keyboard.load("hit", sawtooth(12_000, 220))
+
+  expect keyboard.place("take") == "441088 bytes at 0"
+  expect keyboard.place("hit") == "16384 bytes at 442368"
+  expect keyboard.plays("take", voice)
+}
+
+test "a short take gets the last small block" {
+  var keyboard = Keyboard.new(64 << 10)
+  voice = sawtooth(10_000, 307)
+  keyboard.load("bass", sawtooth(32_768, 400))
+  keyboard.load("kick", sawtooth(12_000, 800))
+  _ = keyboard.record_in(each(Way.all), voice)
+
+  expect keyboard.place("take") == "10240 bytes at 49152"
+  expect keyboard.plays("take", voice)
+}
+
+test "a take is turned away from a full memory, and nothing changes" {
+  var keyboard = Keyboard.new(64 << 10)
+  drums = sawtooth(65_536, 400)
+  keyboard.load("drums", drums)
+  told = keyboard.record_in(each(Way.all), sawtooth(10_000, 307))
+
+  expect told == "skip take: the memory is full\n"
+  expect keyboard.place("take") is none and keyboard.plays("drums", drums)
+  keyboard.drop("drums")
+  expect keyboard.allocator.largest_free() == 64 << 10
 }
