@@ -1,6 +1,7 @@
 // Callers copy both the demo and README.md's examples, so the two are held to the same rules here,
 // on the demo's keyboard.
 
+import random
 import system { FakeLog, FakeStdout }
 import ../examples/recording { Take }
 
@@ -171,4 +172,56 @@ test "a take is turned away from a full memory, and nothing changes" {
   expect keyboard.place("take") is none and keyboard.plays("drums", drums)
   keyboard.drop("drums")
   expect keyboard.allocator.largest_free() == 64 << 10
+}
+
+// A memory of up to 256 KiB, which loads, trims and drops have left in pieces.
+fn Keyboard.played_in(seed: u64) -> Keyboard {
+  var rng = random.new(seed), keyboard = Keyboard.new(256 << rng.below(11))
+  for number in 0..rng.below(24) { keyboard.act_at_random(edit rng, "sound {number}") }
+  keyboard
+}
+
+// Trims a sound, drops one, or loads one with this name.
+fn Keyboard.act_at_random(edit self, edit rng: random.Rng, name: Str) {
+  if @sounds.is_empty() or rng.below(2) == 0 {
+    @load(name, sawtooth(rng.below(@memory.size >> rng.below(7)), 2 + rng.below(200)))
+  } else {
+    chosen = copy @sounds[rng.below(@sounds.size)].name
+    if rng.below(2) == 0 { @trim(chosen) } else { @drop(chosen) }
+  }
+}
+
+// The name, place and samples of each sound but one.
+fn Keyboard.all_but(self, name: Str) -> List<(Text, Text?, List<u8>)> {
+  var others = List<(Text, Text?, List<u8>)>()
+  for sound in @sounds {
+    if sound.name != name and @samples(sound.name) is some(samples) {
+      others.push((sound.name, @place(sound.name), copy samples))
+    }
+  }
+
+  others
+}
+
+test "a take that fits any free block is kept whole, and holds no more than it needs" (seed: u64) {
+  var keyboard = Keyboard.played_in(seed)
+  (free_bytes, largest) = (keyboard.allocator.free_bytes, keyboard.allocator.largest_free())
+  others = keyboard.all_but("take")
+  voice = sawtooth(each(0, largest / 3, largest), 307)
+  _ = keyboard.record_in(each(Way.all), voice)
+
+  expect keyboard.all_but("take") == others
+  if free_bytes == 0 {
+    expect keyboard.place("take") is none
+  } else {
+    expect keyboard.plays("take", voice)
+    expect keyboard.allocator.free_bytes == free_bytes - max(voice.size, 1).round_up(256)
+  }
+}
+
+test "nothing that happens meanwhile cuts short a take that had room when it began" (seed: u64) {
+  var keyboard = Keyboard.played_in(seed), rng = random.new(~seed)
+  voice = sawtooth(keyboard.allocator.largest_free(), 307)
+  keyboard.record_while(voice, (edit busy, number) => busy.act_at_random(edit rng, "hit {number}"))
+  expect voice.is_empty() or keyboard.plays("take", voice)
 }
