@@ -75,16 +75,16 @@ fn main() {
 The new block may lie where the old one did, or somewhere else, so read its offset again. Nothing is copied or cleared. A swap is refused just when the load would be, but then it drops nothing and changes nothing. The new block is an aligned power of two, so a resized block may be refused even the size that it has.
 
 ## Recording a take
-Start with a block, grow it as the player goes on, and trim it when they stop.
+Begin by holding the largest free block, grow it if the player outlasts it, and trim it when they stop. A take is then turned away only if the memory is full.
 
 ```stet
 import keyboard/buddy { Allocator, Block }
 
 pub data Take { block: Block, length: Size = 0 }
 
-// Returns none if there's no room.
+// Holds the largest free block, so that no load can have it. Returns none if the memory is full.
 pub fn Take.begin(edit allocator: Allocator) -> Take? {
-  block = allocator.allocate(64 << 10) catch _ { return none }
+  block = allocator.allocate(allocator.largest_free()) catch _ { return none }
   Take { block }
 }
 
@@ -106,7 +106,7 @@ pub fn Take.end(edit self, edit allocator: Allocator) {
 
 pub fn record(edit allocator: Allocator, edit memory: [u8], played: [u8]) -> Take? {
   var recording = Take.begin(edit allocator) else {
-    Console.print("skip take: there's no room")
+    Console.print("skip take: the memory is full")
     return none
   }
 
@@ -129,7 +129,9 @@ fn main() {
 }
 ```
 
-Trimming always succeeds, and the bytes past the new end are free at once. Growing succeeds exactly when every byte up to the new end is free and inside the memory. A block's reach isn't reserved, so the next load may land in it. A load takes the smallest free block that holds it, so to be sure of room, ask for a large block and trim it afterward.
+A load during the take gets another block or is refused, since a load can be tried again and a take can't. In an empty memory the take holds all of it, so every load is refused until it ends. If you must load meanwhile, ask for just the longest take that you allow, with `min(longest, allocator.largest_free())`, and end the take at that length.
+
+Trimming always succeeds, and the bytes past the new end are free at once. Growing succeeds exactly when every byte up to the new end is free and inside the memory. A block's reach isn't reserved, so the next load may land in it.
 
 **The catch:** hits that settle in a loop's trimmed tail keep its large block from forming again until they go too. So trimming every sound can make a long run of swaps worse.
 

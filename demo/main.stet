@@ -42,9 +42,10 @@ fn Keyboard.swap(edit self, old_name: Str, name: Str, samples: [u8]) {
 }
 
 // Records without knowing how long the player will go on, and stops early if the room runs out.
+// A take can't be played again, so it holds the largest free block until it ends.
 fn Keyboard.record(edit self, name: Str, input: [u8]) {
-  var block = @allocator.allocate(growth) catch refusal {
-    Console.print("skip {name}: {refusal}")
+  var block = @allocator.allocate(@allocator.largest_free()) catch _ {
+    Console.print("skip {name}: the memory is full")
     return
   }
 
@@ -64,14 +65,20 @@ fn Keyboard.record(edit self, name: Str, input: [u8]) {
     length += 1
   }
 
-  @sounds.push(Sound { name, block, length })
+  var sound = Sound { name, block, length }
+  sound.trim(edit @allocator)
+  @sounds.push(sound)
+}
+
+fn Keyboard.trim(edit self, name: Str) {
+  edit sound = @sounds.first_where(each => each.name == name) else return
+  sound.trim(edit @allocator)
 }
 
 // Gives back the part of a sound's block that it doesn't use.
-fn Keyboard.trim(edit self, name: Str) {
-  edit sound = @sounds.first_where(each => each.name == name) else return
-  @allocator.resize(edit sound.block, sound.length) catch _ { panic("trimming always succeeds") }
-  Console.print("trim {name}: a block of {sound.block.size} bytes")
+fn Sound.trim(edit self, edit allocator: Allocator) {
+  allocator.resize(edit @block, @length) catch _ { panic("trimming always succeeds") }
+  Console.print("trim {@name}: a block of {@block.size} bytes")
 }
 
 fn Keyboard.drop(edit self, name: Str) {
@@ -109,15 +116,19 @@ fn main() {
   keyboard.swap("strings", "choir", sawtooth(400_000, 150))
   keyboard.swap("choir", "organ", sawtooth(600_000, 50))
 
-  // Trimming the drums makes room for a take.
+  // Trimming makes room for a clap, which lands in the choir's tail.
   keyboard.trim("drums")
-  keyboard.record("voice", sawtooth(100_000, 300))
-  keyboard.trim("voice")
+  keyboard.trim("choir")
+  keyboard.load("clap", sawtooth(12_000, 60))
+
+  // So the choir leaves a gap that's longer than any one block, and a take has to grow to use it.
+  keyboard.drop("choir")
+  keyboard.record("voice", sawtooth(300_000, 300))
   keyboard.drop("voice")
 
   is_intact = keyboard.samples("drums") is some(playing) and playing == drums
   Console.print(if is_intact { "the drums never changed" } else { "the drums were damaged" })
 
   keyboard.drop("drums")
-  keyboard.drop("choir")
+  keyboard.drop("clap")
 }

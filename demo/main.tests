@@ -20,15 +20,17 @@ test "sounds are dropped and swapped, a take grows, and the drums play through i
     swap strings for choir: a block of 524288 bytes at 524288
     keep choir: no room to swap for 600000 bytes: the new block can have at most 524288
     trim drums: a block of 353024 bytes
-    record voice at 360448: there's room for 163840 bytes
-    grow voice: a block of 65536 bytes
-    grow voice: a block of 98304 bytes
-    grow voice: a block of 131072 bytes
-    trim voice: a block of 100096 bytes
-    drop voice: the largest free block has 131072 bytes
+    trim choir: a block of 400128 bytes
+    load clap: a block of 16384 bytes at 933888
+    drop choir: the largest free block has 262144 bytes
+    record voice at 524288: there's room for 409600 bytes
+    grow voice: a block of 294912 bytes
+    grow voice: a block of 327680 bytes
+    trim voice: a block of 300032 bytes
+    drop voice: the largest free block has 262144 bytes
     the drums never changed
     drop drums: the largest free block has 524288 bytes
-    drop choir: the largest free block has 1048576 bytes
+    drop clap: the largest free block has 1048576 bytes
 
     """
 }

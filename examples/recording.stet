@@ -2,9 +2,9 @@ import buddy { Allocator, Block }
 
 pub data Take { block: Block, length: Size = 0 }
 
-// Returns none if there's no room.
+// Holds the largest free block, so that no load can have it. Returns none if the memory is full.
 pub fn Take.begin(edit allocator: Allocator) -> Take? {
-  block = allocator.allocate(64 << 10) catch _ { return none }
+  block = allocator.allocate(allocator.largest_free()) catch _ { return none }
   Take { block }
 }
 
@@ -26,7 +26,7 @@ pub fn Take.end(edit self, edit allocator: Allocator) {
 
 pub fn record(edit allocator: Allocator, edit memory: [u8], played: [u8]) -> Take? {
   var recording = Take.begin(edit allocator) else {
-    Console.print("skip take: there's no room")
+    Console.print("skip take: the memory is full")
     return none
   }
 
