@@ -227,3 +227,28 @@ test "nothing that happens meanwhile cuts short a take that had room when it beg
   keyboard.record_while(voice, (edit busy, number) => busy.act_at_random(edit rng, "hit {number}"))
   expect voice.is_empty() or keyboard.plays("take", voice)
 }
+
+// 512 KiB with the first 450,560 bytes free, of which the largest block has 262,144.
+fn Keyboard.with_long_gap() -> Keyboard {
+  var keyboard = Keyboard.new(512 << 10), gap = keyboard.allocator.allocate(1)
+  keyboard.allocator.resize(edit gap, 450_560)
+  keyboard.load("kick", sawtooth(8192, 800))
+  keyboard.allocator.free(gap)
+  keyboard.load("bass", sawtooth(65_536, 400))
+  keyboard
+}
+
+test "a take goes on to the last byte of its reach, and only then says that it stopped" {
+  var keyboard = Keyboard.with_long_gap()
+  others = keyboard.all_but("take")
+  (played, kept, size) =
+    each((441_000, 441_000, 441_088), (450_560, 450_560, 450_560), (500_000, 450_560, 450_560))
+
+  voice = sawtooth(played, 307)
+  told = keyboard.record_in(each(Way.all), voice)
+
+  expect keyboard.place("take") == "{size} bytes at 0"
+  expect keyboard.plays("take", voice[..kept])
+  expect told.contains("stop take") == (played == 500_000)
+  expect keyboard.all_but("take") == others
+}
