@@ -252,3 +252,60 @@ test "a take goes on to the last byte of its reach, and only then says that it s
   expect told.contains("stop take") == (played == 500_000)
   expect keyboard.all_but("take") == others
 }
+
+// The distance from a sound to the next, or to the end of the memory, without asking the allocator.
+fn Keyboard.gap_at(self, name: Str) -> Size {
+  sound = @sounds.first_where(each => each.name == name) else panic("there's no such sound")
+  starts = @sounds.map(other => other.block.offset).filter(start => start > sound.block.offset)
+  (starts.min() else @memory.size) - sound.block.offset
+}
+
+// A memory of eight equal parts, with a sound in each whose bit is set.
+fn Keyboard.in_pattern(pattern: Int, part_size: Size) -> Keyboard {
+  var keyboard = Keyboard.new(8 * part_size)
+  for number in 0..8 {
+    keyboard.load("sound {number}", sawtooth(part_size, 50 + number))
+  }
+
+  for number in 0..8 {
+    if (pattern >> number) & 1 == 0 { keyboard.drop("sound {number}") }
+  }
+
+  keyboard
+}
+
+// Records takes that end around the end of their reach, each on a new keyboard.
+fn check_long_takes(set_up: fn() -> Keyboard fails buddy.BadCapacity) {
+  var trial = set_up()
+  if trial.allocator.free_bytes == 0 { return }
+  way = each(Way.all)
+  _ = trial.record_in(way, [])
+  (reach, others) = (trial.gap_at("take"), trial.all_but("take"))
+  voice = sawtooth(reach + 5000, 307)
+
+  for length in [reach - 1, reach, reach + 1, voice.size] {
+    var keyboard = set_up()
+    told = keyboard.record_in(way, voice[..length])
+    expect keyboard.plays("take", voice[..min(length, reach)])
+    expect told.count("stop take") == if length > reach { 1 } else { 0 }
+    expect keyboard.all_but("take") == others
+  }
+}
+
+test "in any memory, a take keeps every byte up to its reach, and changes no other sound" (
+  seed: u64,
+) {
+  check_long_takes(() => Keyboard.played_in(seed))
+}
+
+test "a take fills its reach in every pattern of eight used or free parts" {
+  pattern = each(0..256)
+  check_long_takes(() => Keyboard.in_pattern(pattern, 1024))
+}
+
+test "a take that has grown once grows again into a sound that's dropped meanwhile" {
+  var keyboard = Keyboard.with_long_gap()
+  voice = sawtooth(500_000, 307)
+  keyboard.record_while(voice, (edit busy, number) => if number == 100 { busy.drop("kick") })
+  expect keyboard.plays("take", voice[..450_560 + 8192])
+}
