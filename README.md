@@ -75,7 +75,7 @@ fn main() {
 The new block may lie where the old one did, or somewhere else, so read its offset again. Nothing is copied or cleared. A swap is refused just when the load would be, but then it drops nothing and changes nothing. The new block is an aligned power of two, so a resized block may be refused even the size that it has.
 
 ## Recording a take
-Begin by holding the largest free block, grow it if the player outlasts it, and trim it when they stop. A take is then turned away only if the memory is full.
+Begin by holding the largest free block, grow it to its whole reach if the player outlasts it, and trim it when they stop. A take is then turned away only if the memory is full, and stops early only at the last byte of its reach.
 
 ```stet
 import keyboard/buddy { Allocator, Block }
@@ -88,16 +88,17 @@ pub fn Take.begin(edit allocator: Allocator) -> Take? {
   Take { block }
 }
 
-// Returns false if the room has run out, and the take has to stop.
+// Keeps as much of the buffer as there's room for. Returns false if that isn't all of it, and then
+// the take has to stop.
 pub fn Take.add(edit self, edit allocator: Allocator, edit memory: [u8], buffer: [u8]) -> Bool {
   if @length + buffer.size > @block.size {
-    allocator.resize(edit @block, @block.size + (64 << 10)) catch _ { return false }
+    allocator.resize(edit @block, allocator.reach(@block)) catch _ { panic("it's within reach") }
   }
 
-  start = @block.offset + @length
-  memory[start..start + buffer.size].copy_from(buffer)
-  @length += buffer.size
-  true
+  (start, kept) = (@block.offset + @length, min(buffer.size, @block.size - @length))
+  memory[start..start + kept].copy_from(buffer[..kept])
+  @length += kept
+  kept == buffer.size
 }
 
 pub fn Take.end(edit self, edit allocator: Allocator) {

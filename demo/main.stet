@@ -3,9 +3,6 @@
 
 import buddy { Allocator, Block }
 
-// A recording's block grows by this much whenever it's full.
-const growth = 32_768
-
 // A block is often larger than its sound, so the sound keeps its own length.
 data Sound { name: Text, block: Block, length: Size }
 
@@ -49,15 +46,17 @@ fn Keyboard.record(edit self, name: Str, input: [u8]) {
     return
   }
 
-  Console.print("record {name} at {block.offset}: there's room for {@allocator.reach(block)} bytes")
+  Console.print("record {name}: a block of {block.size} bytes at {block.offset}")
   var length = 0
   for sample in input {
     if length == block.size {
-      @allocator.resize(edit block, length + growth) catch refusal {
-        Console.print("stop {name}: {refusal}")
+      reach = @allocator.reach(block)
+      if length == reach {
+        Console.print("stop {name}: the room ran out after {length} bytes")
         break
       }
 
+      @allocator.resize(edit block, reach) catch _ { panic("it's within reach") }
       Console.print("grow {name}: a block of {block.size} bytes")
     }
 

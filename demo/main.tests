@@ -23,9 +23,8 @@ test "sounds are dropped and swapped, a take grows, and the drums play through i
     trim choir: a block of 400128 bytes
     load clap: a block of 16384 bytes at 933888
     drop choir: the largest free block has 262144 bytes
-    record voice at 524288: there's room for 409600 bytes
-    grow voice: a block of 294912 bytes
-    grow voice: a block of 327680 bytes
+    record voice: a block of 262144 bytes at 524288
+    grow voice: a block of 409600 bytes
     trim voice: a block of 300032 bytes
     drop voice: the largest free block has 262144 bytes
     the drums never changed
@@ -236,6 +235,13 @@ fn Keyboard.with_long_gap() -> Keyboard {
   keyboard.allocator.free(gap)
   keyboard.load("bass", sawtooth(65_536, 400))
   keyboard
+}
+
+test "a take begins with the largest free block, and not with all of its reach" {
+  var keyboard = Keyboard.with_long_gap(), twin = Keyboard.with_long_gap()
+  expect keyboard.record_in(:demo, []).starts_with("record take: a block of 262144 bytes at 0\n")
+  expect Take.begin(edit twin.allocator) is some(voice)
+    and (voice.block.size, voice.block.offset) == (262_144, 0)
 }
 
 test "a take goes on to the last byte of its reach, and only then says that it stopped" {

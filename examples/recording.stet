@@ -8,16 +8,17 @@ pub fn Take.begin(edit allocator: Allocator) -> Take? {
   Take { block }
 }
 
-// Returns false if the room has run out, and the take has to stop.
+// Keeps as much of the buffer as there's room for. Returns false if that isn't all of it, and then
+// the take has to stop.
 pub fn Take.add(edit self, edit allocator: Allocator, edit memory: [u8], buffer: [u8]) -> Bool {
   if @length + buffer.size > @block.size {
-    allocator.resize(edit @block, @block.size + (64 << 10)) catch _ { return false }
+    allocator.resize(edit @block, allocator.reach(@block)) catch _ { panic("it's within reach") }
   }
 
-  start = @block.offset + @length
-  memory[start..start + buffer.size].copy_from(buffer)
-  @length += buffer.size
-  true
+  (start, kept) = (@block.offset + @length, min(buffer.size, @block.size - @length))
+  memory[start..start + kept].copy_from(buffer[..kept])
+  @length += kept
+  kept == buffer.size
 }
 
 pub fn Take.end(edit self, edit allocator: Allocator) {
