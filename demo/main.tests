@@ -3,6 +3,7 @@
 
 import random
 import system { FakeLog, FakeStdout }
+import ../examples/pads
 import ../examples/recording { Take }
 
 test "sounds are dropped and swapped, a take grows, and the drums play through it all" {
@@ -314,4 +315,54 @@ test "a take that has grown once grows again into a sound that's dropped meanwhi
   voice = sawtooth(500_000, 307)
   keyboard.record_while(voice, (edit busy, number) => if number == 100 { busy.drop("kick") })
   expect keyboard.plays("take", voice[..450_560 + 8192])
+}
+
+// Gives a pad a new sound under the same name, and returns what the player was told.
+fn Keyboard.change_in(edit self, way: Way, name: Str, samples: [u8]) -> Text {
+  var stdout = FakeStdout.new()
+  with Console = edit stdout {
+    match way {
+      :readme => {
+        edit pad = @sounds.first_where(each => each.name == name) else panic("there's no such pad")
+        if pads.change_pad(edit @allocator, edit @memory, edit pad.block, samples) {
+          pad.length = samples.size
+        }
+      }
+      :demo => @swap(name, name, samples)
+    }
+  }
+
+  stdout.out.utf8_lossy()
+}
+
+// 1 MiB with drums in one half, and in the other a trimmed pad that has a hit in its tail.
+fn Keyboard.with_trimmed_pad() -> Keyboard {
+  var keyboard = Keyboard.new(1 << 20)
+  keyboard.load("pad", sawtooth(441_000, 100))
+  keyboard.load("drums", sawtooth(352_800, 400))
+  keyboard.trim("pad")
+  keyboard.load("hit", sawtooth(12_000, 220))
+  expect keyboard.place("hit") == "16384 bytes at 442368"
+  keyboard
+}
+
+test "a pad gets a sound that a swap or its own block can hold" {
+  var keyboard = Keyboard.with_trimmed_pad()
+  others = keyboard.all_but("pad")
+  (length, size) = each((300_000, 300_032), (442_368, 442_368), (200_000, 262_144))
+  choir = sawtooth(length, 307)
+  _ = keyboard.change_in(each(Way.all), "pad", choir)
+
+  expect keyboard.place("pad") == "{size} bytes at 0"
+  expect keyboard.plays("pad", choir)
+  expect keyboard.all_but("pad") == others
+}
+
+test "a pad that's refused keeps its sound, and the player is told the most that would have fit" {
+  var keyboard = Keyboard.with_trimmed_pad()
+  told = keyboard.change_in(each(Way.all), "pad", sawtooth(442_369, 307))
+
+  expect told == "keep pad: no room for 442369 bytes, but 442368 would have fit\n"
+  expect keyboard.place("pad") == "441088 bytes at 0"
+  expect keyboard.plays("pad", sawtooth(441_000, 100))
 }
