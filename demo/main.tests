@@ -366,3 +366,39 @@ test "a pad that's refused keeps its sound, and the player is told the most that
   expect keyboard.place("pad") == "441088 bytes at 0"
   expect keyboard.plays("pad", sawtooth(441_000, 100))
 }
+
+// Offers a pad sounds around the size of each kind of room, each on a new keyboard.
+fn check_pad_changes(name: Str, set_up: fn() -> Keyboard fails buddy.BadCapacity) {
+  way = each(Way.all)
+  var trial = set_up()
+  (gap, before, others) = (trial.gap_at(name), trial.all_but(""), trial.all_but(name))
+  trial.drop(name)
+  largest = trial.allocator.largest_free()
+  most = max(gap, largest)
+  choir = sawtooth(most + 1, 307)
+
+  for length in [0, gap, gap + 1, largest, largest + 1] {
+    var keyboard = set_up()
+    told = keyboard.change_in(way, name, choir[..length])
+    if length <= most {
+      expect keyboard.plays(name, choir[..length]) and not told.contains("keep")
+      expect keyboard.all_but(name) == others
+    } else {
+      expect told.words().has("{most}")
+      expect keyboard.all_but("") == before
+    }
+  }
+}
+
+test "in any memory, a pad keeps its old sound just when the new one can't fit" (seed: u64) {
+  if Keyboard.played_in(seed).sounds.first() is some(pad) {
+    check_pad_changes(pad.name, () => Keyboard.played_in(seed))
+  }
+}
+
+test "each pad gets all that fits in every pattern of eight used or free parts" {
+  (pattern, number) = (each(0..256), each(0..8))
+  if (pattern >> number) & 1 == 1 {
+    check_pad_changes("sound {number}", () => Keyboard.in_pattern(pattern, 256))
+  }
+}
