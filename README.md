@@ -37,7 +37,7 @@ fn main() {
 A `Block` can't be copied or made up, and only `resize` and `swap` change it, so returning one twice or with the wrong size doesn't compile. Two things are up to you. A block that you never free stays in use. And `free`, `resize`, `reach` and `swap` panic on another allocator's block, so if you replace an allocator, don't give its blocks to the new one. Blocks aren't cleared between sounds, and nor are the bytes that one grows into.
 
 ## Swapping a pad's sound
-A swap is a drop and then a load, so the old sound's room counts for the new one.
+A swap is a drop and then a load, so the old sound's room counts for the new one. But the new block is an aligned power of two, so a resized block may be refused even the size that it has. When a swap is refused, try resizing the old block to hold the new sound.
 
 ```stet
 import keyboard/buddy { Allocator, Block }
@@ -49,9 +49,12 @@ pub fn change_pad(
   edit pad: Block,
   sound: [u8],
 ) -> Bool {
-  allocator.swap(edit pad, sound.size) catch refusal {
-    Console.print("keep pad: {refusal}")
-    return false
+  allocator.swap(edit pad, sound.size) catch no_swap {
+    allocator.resize(edit pad, sound.size) catch no_resize {
+      most = max(no_swap.largest, no_resize.reach)
+      Console.print("keep pad: no room for {sound.size} bytes, but {most} would have fit")
+      return false
+    }
   }
 
   memory[pad.offset..pad.offset + sound.size].copy_from(sound)
@@ -61,18 +64,21 @@ pub fn change_pad(
 fn main() {
   var allocator = Allocator.new(1 << 20), memory = List.filled(1 << 20, u8(0))
   var pad = allocator.allocate(441_000)
-  drums = allocator.allocate(352_800)  // The memory is full now.
+  drums = allocator.allocate(352_800)
+  allocator.resize(edit pad, 441_000)
+  hit = allocator.allocate(12_000)  // It lands in the pad's tail, so a swap can get only 262,144.
 
-  if change_pad(edit allocator, edit memory, edit pad, List.filled(400_000, u8(127))) {
-    Console.print("{pad.size} bytes at {pad.offset}")  // 524288 bytes at 0
+  if change_pad(edit allocator, edit memory, edit pad, List.filled(300_000, u8(127))) {
+    Console.print("{pad.size} bytes at {pad.offset}")  // 300032 bytes at 0
   }
 
   allocator.free(pad)
   allocator.free(drums)
+  allocator.free(hit)
 }
 ```
 
-The new block may lie where the old one did, or somewhere else, so read its offset again. Nothing is copied or cleared. A swap is refused just when the load would be, but then it drops nothing and changes nothing. The new block is an aligned power of two, so a resized block may be refused even the size that it has.
+The new block may lie where the old one did, or somewhere else, so read its offset again. Nothing is copied or cleared. A swap is refused just when the load would be, but then it drops nothing and changes nothing. If the resize is refused too, the most that would have fit is the larger of the two refusals' limits.
 
 ## Recording a take
 Begin by holding the largest free block, grow it to its whole reach if the player outlasts it, and trim it when they stop. A take is then turned away only if the memory is full, and stops early only at the last byte of its reach.

@@ -26,9 +26,13 @@ fn Keyboard.load(edit self, name: Str, samples: [u8]) {
 // Puts a new sound in place of an old one, which stays if there's no room.
 fn Keyboard.swap(edit self, old_name: Str, name: Str, samples: [u8]) {
   edit sound = @sounds.first_where(each => each.name == old_name) else return
-  @allocator.swap(edit sound.block, samples.size) catch refusal {
-    Console.print("keep {old_name}: {refusal}")
-    return
+  @allocator.swap(edit sound.block, samples.size) catch no_swap {
+    // A swap needs an aligned power of two, but the sound may still fit where the old one lies.
+    @allocator.resize(edit sound.block, samples.size) catch no_resize {
+      most = max(no_swap.largest, no_resize.reach)
+      Console.print("keep {old_name}: no room for {samples.size} bytes, but {most} would have fit")
+      return
+    }
   }
 
   (offset, size) = (sound.block.offset, sound.block.size)

@@ -19,7 +19,7 @@ test "sounds are dropped and swapped, a take grows, and the drums play through i
     drop snare: the largest free block has 524288 bytes
     load strings: a block of 524288 bytes at 524288
     swap strings for choir: a block of 524288 bytes at 524288
-    keep choir: no room to swap for 600000 bytes: the new block can have at most 524288
+    keep choir: no room for 600000 bytes, but 524288 would have fit
     trim drums: a block of 353024 bytes
     trim choir: a block of 400128 bytes
     load clap: a block of 16384 bytes at 933888
