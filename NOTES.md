@@ -4,7 +4,7 @@
 - Should a refused swap keep the old sound? The ticket calls a swap a drop followed by a load, which would lose the old block when the load is refused. SPEC.md says that failure changes nothing, and so does rule 4. So a refused swap drops nothing, and the caller still holds the old block. A caller who wants it gone can `free` it.
 
 ## What must always hold
-1. No two loaded sounds share a byte, and none reaches outside the memory. Rather than take another allocator's block, `free`, `resize`, `reach` and `swap` panic.
+1. No two loaded sounds share a byte, and none reaches outside the memory. Rather than take another allocator's block, `free`, `resize`, `reach` and `swap` panic, as long as the two drew different numbers from `Random`. A plain counter serves as well as chance for that. A constant only serves a single allocator.
 2. Loading, resizing, swapping or dropping a sound never moves or changes another, and resizing never moves the sound itself.
 3. A sound gets all the room it asked for. A load is refused only when no free block is large enough, a swap only when none would be once the old block was dropped, and growth only when a byte that it needs is in use or outside the memory. Trimming is never refused.
 4. A refusal changes nothing, and the caller still holds the block that couldn't grow or be swapped.

@@ -29,7 +29,7 @@ pub const smallest_block = 1 << smallest_block_bits
 // The size of the largest memory in bytes, 512 GiB, which is all that 32-bit links can reach.
 pub const max_capacity = smallest_block * max_length
 
-// Tells one allocator from another. It's drawn at random, since there are no globals to count in.
+// Tells one allocator from another. It's drawn from Random, since there are no globals to count in.
 type Mark = Int where it >= 0
 
 // The bytes from `offset` up to `offset + size`, which belong to whoever holds this value. Until
@@ -75,6 +75,8 @@ pub unique type Allocator {
   claim if @is_used_properly { @free_bytes == @capacity - @live.sum(region => region.size) }
   // The lists have just the blocks that the live ones leave free, fully merged.
   claim if @is_used_properly { are_exact(@lists, @live) }
+  // It keeps its number for life.
+  claim every pub method { @number() == (old self).number() }
 
 // A block of this size could go at this offset without touching a live one. This looks only at the
 // live blocks, and not at the lists.
@@ -106,6 +108,9 @@ pub spec fn Allocator.is_largest_without(self, block: Block, largest: Size) -> B
     }
   }
 }
+
+// The number that the allocator drew.
+pub spec fn Allocator.number(self) -> Int { @mark }
 
 pub spec fn Allocator.has_marked(self, block: Block) -> Bool {
   block.mark == @mark or block.mark == ~@mark
@@ -160,6 +165,9 @@ NoRoomToSwap is Shown {
 
 // Returns an allocator for a memory of `capacity` bytes, all of them free. This is the only call
 // that uses the heap or Random, so make it before the music starts.
+//
+// It knows its own blocks by the number that it draws, so two allocators that draw the same one may
+// take each other's.
 pub fn Allocator.new(capacity: Int) -> Allocator fails BadCapacity uses Random {
   claim succeeds == (256 <= capacity <= 1 << 39 and capacity.is_power_of_two())
   claim if succeeds {
@@ -169,6 +177,13 @@ pub fn Allocator.new(capacity: Int) -> Allocator fails BadCapacity uses Random {
   }
 
   claim if succeeds { result.live.is_empty() and result.is_used_properly }
+
+  // It draws a number of 63 bits and keeps all of it, so a counter serves as well as chance.
+  claim before Random.below(limit) { limit == Int.max_value() }
+  claim if succeeds {
+    last Random.below returned drawn and drawn == result.number()
+  }
+
   claim never panics
 
   if not (smallest_block <= capacity <= max_capacity and capacity.is_power_of_two()) {

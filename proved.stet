@@ -168,6 +168,13 @@ pub fn free_live(edit allocator: Allocator, take block: Block) {
   allocator.free(block)
 }
 
+// Each call returns only for a block that its allocator has marked. So allocators that drew
+// different numbers never take each other's blocks.
+pub proof fn strangers_share_no_block(one: Allocator, other: Allocator, block: Block) {
+  require one.number() != other.number()
+  claim not (one.has_marked(block) and other.has_marked(block))
+}
+
 // The caller holds just the blocks that are live.
 spec fn holds_all(allocator: Allocator, loaded: [Block]) -> Bool {
   allocator.is_used_properly
