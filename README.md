@@ -1,7 +1,7 @@
 # buddy
 A binary buddy allocator that shares a sampling keyboard's fixed sound memory among short hits and long loops. It hands out offsets to blocks whose sizes are powers of two, can trim or grow them where they lie, and never moves one. You keep the memory itself: the allocator never sees it, so it can't disturb a sound.
 
-Add it to your project with `stet add PATH_TO_THIS_FOLDER keyboard/buddy`. Then put the line `  may use Random` below its entry in your package.stet, since each allocator draws a number to know its own blocks by.
+Add it to your project with `stet add PATH_TO_THIS_FOLDER keyboard/buddy`. Then put the line `  may use Random` below its entry in your package.stet, since each allocator draws a number to know its own blocks by. **Don't supply a constant if you ever make more than one allocator.** They could then take each other's blocks, and give two sounds the same bytes. If your keyboard has no source of randomness, [use a counter](#without-a-source-of-randomness).
 
 ```stet
 import keyboard/buddy { Allocator }
@@ -34,7 +34,43 @@ fn main() {
 | `largest_free()` | The size of the largest free block, or 0 if there's none. |
 | `free_bytes`, `capacity` | The total size of the free blocks, and of the memory. |
 
-A `Block` can't be copied or made up, and only `resize` and `swap` change it, so returning one twice or with the wrong size doesn't compile. Two things are up to you. A block that you never free stays in use. And `free`, `resize`, `reach` and `swap` panic on another allocator's block, so if you replace an allocator, don't give its blocks to the new one. Blocks aren't cleared between sounds, and nor are the bytes that one grows into.
+A `Block` can't be copied or made up, and only `resize` and `swap` change it, so returning one twice or with the wrong size doesn't compile. Two things are up to you. A block that you never free stays in use. And `free`, `resize`, `reach` and `swap` panic on the block of an allocator that drew another number, so if you replace an allocator, don't give its blocks to the new one. Blocks aren't cleared between sounds, and nor are the bytes that one grows into.
+
+## Without a source of randomness
+Allocators that drew different numbers never take each other's blocks, so a plain counter serves as well as chance. Make all of your allocators from the same counter, even one that replaces another. You still need `may use Random`. A constant is only safe for a single allocator.
+
+```stet
+import keyboard/buddy { Allocator }
+
+// Keep just one, since a second would give the same numbers again.
+pub unique type Counter { draws: Size }
+
+pub fn Counter.new() -> Counter { Counter { draws: 0 } }
+
+Counter is Random {
+  fn below(edit self, n: Int) -> Int {
+    @draws += 1
+    @draws % max(n, 1)
+  }
+
+  fn bytes(self, _n: Int) -> List<u8> { panic("a counter has no random bytes") }
+}
+
+// Only the allocator draws from the counter, since other code may need real randomness.
+pub fn Counter.new_allocator(edit self, capacity: Int) -> Allocator {
+  with Random = edit self { Allocator.new(capacity) }
+}
+
+fn main() {
+  var counter = Counter.new()
+  var hits = counter.new_allocator(1024), loops = counter.new_allocator(1024)
+  (kick, drums) = (hits.allocate(256), loops.allocate(256))
+
+  hits.free(kick)
+  loops.free(drums)  // Giving this to `hits` would panic.
+  Console.print("{hits.free_bytes} and {loops.free_bytes} bytes free")  // 1024 and 1024 bytes free
+}
+```
 
 ## Swapping a pad's sound
 A swap is a drop and then a load, so the old sound's room counts for the new one. But the new block is an aligned power of two, so a resized block may be refused even the size that it has. When a swap is refused, try resizing the old block to hold the new sound.
