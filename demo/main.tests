@@ -310,6 +310,21 @@ test "a take fills its reach in every pattern of eight used or free parts" {
   check_long_takes(() => Keyboard.in_pattern(pattern, 1024))
 }
 
+test "a take fills the reach that it's left, and harms no sound that comes meanwhile" (seed: u64) {
+  var keyboard = Keyboard.played_in(seed), rng = random.new(~seed)
+  if keyboard.allocator.free_bytes == 0 { return }
+  var others = keyboard.all_but("take")
+  voice = sawtooth(keyboard.memory.size + 1, 307)
+  keyboard.record_while(voice, (edit busy, number) => {
+    expect busy.all_but("take") == others
+    busy.act_at_random(edit rng, "hit {number}")
+    others = busy.all_but("take")
+  })
+
+  expect keyboard.plays("take", voice[..keyboard.gap_at("take")])
+  expect keyboard.all_but("take") == others
+}
+
 test "a take that has grown once grows again into a sound that's dropped meanwhile" {
   var keyboard = Keyboard.with_long_gap()
   voice = sawtooth(500_000, 307)
