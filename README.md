@@ -209,9 +209,10 @@ These hold for every capacity up to 512 GiB, and any order of calls. An *aligned
 - Nothing panics, but for a negative size and the checks for another allocator's block.
 - `allocate`, `resize`, `reach`, `swap`, `free` and `largest_free()` always end, and the first five never use the heap.
 - Each of those calls searches, halves and merges in a few steps for each size level. The proofs count only those steps. That each is short, and that a call does no other slow work, is only tested.
+- An allocator keeps all 63 bits of the number that it drew, for life. If two drew different numbers, then `free`, `resize`, `reach` and `swap` on one never take a block from the other.
 - The allocator's table always holds proper lists, and bits that agree with them.
 
-These hold as long as each block is only given to the allocator that it came from. `free`, `resize`, `reach` and `swap` check that on every call, by a random number of 63 bits that each block carries, and are proved to take no block with another number.
+These hold as long as each block is only given to the allocator that it came from. `free`, `resize`, `reach` and `swap` check that on every call, by the number that each block carries.
 - Live blocks never overlap or reach outside the memory, and resizing or swapping one changes no other.
 - Growth is refused exactly when a byte that it needs is in a live block or outside the memory.
 - `reach` is the distance from a block's offset to the next live block, or else to the end of the memory.
@@ -229,8 +230,9 @@ To read the claims, start with proved.stet, which plays any performance through 
 - Which free block a request gets: the lower part of the smallest that holds it, and of those the one that became free last. What a trim, a growth or a drop leaves became free in that call, and of two of one size, the lower is used first.
 - No call walks a list, or does work for each byte of a block. test/long_lists.stet makes each kind of call beside a list of millions of blocks, and gives up if that's slow. test/long_stretches.stet does the same for a block of nearly 64 MiB, which it grows, trims, swaps and drops a million times.
 - The whole table is mapped in `Allocator.new`. test/mapped_table.stet counts page faults, on Linux. The pages aren't locked, so a system that swaps could still take them away.
-- Different allocators draw different numbers, so that a stranger's block panics (strangers.tests). That's a matter of chance, and needs a working `Random`. If two did draw the same, a block that's out of range would still panic (test/stranger_block.stet), but any other could lead to two sounds getting the same bytes.
+- Different allocators draw different numbers, so that a stranger's block panics (strangers.tests). That's tested with the counter above, and with random numbers, where it's a matter of chance. If two did draw the same, a block that's out of range would still panic (test/stranger_block.stet), but any other could lead to two sounds getting the same bytes.
 - A block can't be copied, made up or changed except by `resize` or `swap`, and an allocator can't be copied. The proofs rely on that, and test/misuse.sh has the compiler refuse each of them.
+- The examples above and the demo. In both, a take keeps every byte up to its reach, a pad keeps its old sound just when neither a swap nor a resize can hold the new one, and no other sound changes. demo/main.tests tries that in generated memories, and in every pattern of eight used or free parts. test/readme.sh checks that each example here is a file in examples/, and prints what it says.
 - What `NoRoom`, `OutOfReach` and `BadCapacity` hold, and the message of each failure.
 
 The tests compare the lists and bits with a model (model.tests) after every call, on generated runs and in every reachable state of a memory of eight smallest blocks, with resizing and without. There, through a whole song and in a memory of 512 GiB, each answer also has to be exactly that of a plain allocator (plain.tests). The tests of that memory reserve 16 GiB for its table, but touch only a few pages. test/full_performance.stet checks each load, drop and refusal of 100 songs against a map of which sound is where. Times are measured, and not proved.
