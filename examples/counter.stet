@@ -1,14 +1,15 @@
 import buddy { Allocator }
 
 // Keep just one, since a second would give the same numbers again.
-pub unique type Counter { draws: Size }
+pub unique type Counter { draws: u64 }
 
 pub fn Counter.new() -> Counter { Counter { draws: 0 } }
 
 Counter is Random {
+  // Gives the numbers below `n` in turn. For an allocator, there are about 2^63 before one repeats.
   fn below(edit self, n: Int) -> Int {
-    @draws += 1
-    @draws % max(n, 1)
+    @draws = @draws +% 1
+    Int(@draws % u64(max(n, 1)))
   }
 
   fn bytes(self, _n: Int) -> List<u8> { panic("a counter has no random bytes") }
