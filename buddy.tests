@@ -59,6 +59,16 @@ test "a request that's too large is refused, however large it is" {
   expect allocator.free_bytes == 3840 and allocator.allocate(2048).offset == 2048
 }
 
+test "loading a negative size panics, even when the memory is full" {
+  sim.allow_panics(1)
+  is_full = each(false, true)
+  expect tasks.isolated(() => {
+    var allocator = Allocator.new(1024)
+    if is_full { _ = allocator.allocate(1024) }
+    _ = allocator.allocate(-1)
+  }) fails tasks.StopReport { .. }
+}
+
 test "two buddies merge, whichever comes back first" {
   var allocator = Allocator.new(512)
   var blocks: List<Block> = [allocator.allocate(256), allocator.allocate(256)]

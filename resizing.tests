@@ -89,6 +89,29 @@ test "of two blocks of one size that a call frees, the lower is used first" {
   expect offsets(edit allocator, [1024, 1024, 256, 256]) == [1024, 2048, 256, 3584]
 }
 
+test "a block that grew to a power of two, but isn't aligned, comes back in pieces" {
+  var allocator = Allocator.new(1024)
+  _ = allocator.allocate(256)
+  var second = allocator.allocate(256)
+  allocator.resize(edit second, 512)
+  expect second.offset == 256 and allocator.allocate(256).offset == 768
+
+  allocator.free(second)
+  expect allocator.free_bytes == 512
+  expect allocator.allocate(512) fails NoRoom { requested: 512, largest_free: 256 }
+  expect offsets(edit allocator, [256, 256]) == [256, 512]
+}
+
+test "a block that's trimmed, and grows until it's aligned again, comes back whole" {
+  var allocator = Allocator.new(4096), first = allocator.allocate(1024)
+  allocator.resize(edit first, 768)
+  allocator.resize(edit first, 2048)
+  expect allocator.allocate(2048).offset == 2048
+
+  allocator.free(first)
+  expect allocator.allocate(2048).offset == 0
+}
+
 test "a take grows until the memory ends, and is then trimmed" {
   var allocator = Allocator.new(64 * mib)
   kick = allocator.allocate(12_000)

@@ -2,7 +2,7 @@
 
 import sim
 import tasks
-import ./buddy { Allocator, NoRoomToSwap }
+import ./buddy { Allocator, NoRoomToSwap, OutOfReach }
 
 // Returns the free total, and the largest free block.
 fn room(allocator: Allocator) -> (Int, Int) { (allocator.free_bytes, allocator.largest_free()) }
@@ -110,6 +110,18 @@ test "a resized block may be refused its own size, since the new one is a power 
 
   expect allocator.swap(edit b, each(1025, 3584)) fails NoRoomToSwap { largest: 1024, .. }
   expect b.offset == 256 and b.size == 3584 and allocator.free_bytes == 0
+}
+
+test "the smallest memory's one block can be swapped, but can't get any larger" {
+  var allocator = Allocator.new(256), block = allocator.allocate(0)
+  expect block.offset == 0 and block.size == 256 and allocator.reach(block) == 256
+  expect allocator.resize(edit block, 257) fails OutOfReach { requested: 257, reach: 256 }
+  expect allocator.swap(edit block, 257) fails NoRoomToSwap { requested: 257, largest: 256 }
+
+  allocator.swap(edit block, 256)
+  expect block.offset == 0 and block.size == 256
+  allocator.free(block)
+  expect allocator.largest_free() == 256
 }
 
 test "another allocator's block can't be swapped, even for a size that would be refused" {

@@ -142,6 +142,18 @@ test "a load is refused while a take holds all of the memory, and succeeds after
     """
 }
 
+test "a take that holds room for just its longest length leaves the rest for loads" {
+  var allocator = Allocator.new(64 << 20)
+  var voice = Take { block: allocator.allocate(min(5_292_000, allocator.largest_free())) }
+  expect (voice.block.size, voice.block.offset) == (8_388_608, 0)
+  expect allocator.allocate(12_000).offset == 8_388_608
+
+  voice.length = 441_000
+  voice.end(edit allocator)
+  expect voice.block.size == 441_088 and allocator.reach(voice.block) == 8_388_608
+  expect allocator.free_bytes == 66_651_392
+}
+
 test "a take gives back what it didn't use" {
   var keyboard = Keyboard.new(64 << 20)
   voice = sawtooth(441_000, 307)
@@ -243,6 +255,21 @@ test "a take begins with the largest free block, and not with all of its reach" 
   expect keyboard.record_in(:demo, []).starts_with("record take: a block of 262144 bytes at 0\n")
   expect Take.begin(edit twin.allocator) is some(voice)
     and (voice.block.size, voice.block.offset) == (262_144, 0)
+}
+
+test "a load can land in a take's reach, and the take then stops there" {
+  var keyboard = Keyboard.with_long_gap()
+  (played, strings) = (sawtooth(441_000, 307), sawtooth(100_000, 100))
+  var voice = try Take.begin(edit keyboard.allocator)
+  expect (voice.block.size, voice.block.offset) == (262_144, 0)
+  expect keyboard.allocator.reach(voice.block) == 450_560
+
+  keyboard.load("strings", strings)
+  expect keyboard.place("strings") == "131072 bytes at 262144"
+  expect not voice.add(edit keyboard.allocator, edit keyboard.memory, played)
+  voice.end(edit keyboard.allocator)
+  keyboard.keep(voice)
+  expect keyboard.plays("take", played[..262_144]) and keyboard.plays("strings", strings)
 }
 
 test "a take goes on to the last byte of its reach, and only then says that it stopped" {
@@ -380,6 +407,19 @@ test "a pad that's refused keeps its sound, and the player is told the most that
   expect told == "keep pad: no room for 442369 bytes, but 442368 would have fit\n"
   expect keyboard.place("pad") == "441088 bytes at 0"
   expect keyboard.plays("pad", sawtooth(441_000, 100))
+}
+
+test "a pad that can't grow is told what a swap could have, and can then have it" {
+  var keyboard = Keyboard.new(4096)
+  (way, hit) = (each(Way.all), sawtooth(256, 220))
+  keyboard.load("pad", sawtooth(256, 100))
+  keyboard.load("hit", hit)
+  told = keyboard.change_in(way, "pad", sawtooth(2049, 307))
+  expect told == "keep pad: no room for 2049 bytes, but 2048 would have fit\n"
+  expect keyboard.place("pad") == "256 bytes at 0"
+
+  _ = keyboard.change_in(way, "pad", sawtooth(2048, 307))
+  expect keyboard.place("pad") == "2048 bytes at 2048" and keyboard.plays("hit", hit)
 }
 
 // Offers a pad sounds around the size of each kind of room, each on a new keyboard.
