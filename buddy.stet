@@ -16,10 +16,8 @@ import ./regions {
   region_between, tail_splits_off, whole_is_exact,
 }
 
-part stretches, proofs/units, proofs/room, proofs/stretches, proofs/swaps
-
-// A stretch of the memory, for claims to speak of.
-pub type Region = regions.Region
+part blocks, failures, stretches, terms
+part proofs/units, proofs/room, proofs/stretches, proofs/swaps
 
 const smallest_block_bits = 8
 
@@ -28,25 +26,6 @@ pub const smallest_block = 1 << smallest_block_bits
 
 // The size of the largest memory in bytes, 512 GiB, which is all that 32-bit links can reach.
 pub const max_capacity = smallest_block * max_length
-
-// Tells one allocator from another. It's drawn from Random, since there are no globals to count in.
-type Mark = Int where it >= 0
-
-// The bytes from `offset` up to `offset + size`, which belong to whoever holds this value. Until
-// it's resized, the size is a power of two, and the offset is a multiple of it.
-//
-// A pair's bit can't tell if a block comes back twice, with the wrong size or to the wrong
-// allocator. So a Block can't be copied, only `resize` and `swap` change one, and only `allocate`
-// makes one, with its allocator's mark. If it's never given back, it stays in use.
-//
-// If resizing leaves a block unaligned, the bits of its mark are inverted. One comparison in `free`
-// then rules out both that and a stranger's block, so other blocks pay nothing for resizing.
-pub unique type Block { pub readonly offset: Size, pub readonly size: Size, mark: Int }
-  where size >= smallest_block
-  claim @size % smallest_block == 0 and @offset % smallest_block == 0
-  claim (@mark >= 0) == is_aligned(@offset, @size)
-
-pub spec fn Block.region(self) -> Region { Region { offset: @offset, size: @size } }
 
 // It's unique because a copy would hand out the same bytes again.
 pub unique type Allocator {
@@ -77,91 +56,6 @@ pub unique type Allocator {
   claim if @is_used_properly { are_exact(@lists, @live) }
   // It keeps its number for life.
   claim every pub method { @number() == (old self).number() }
-
-// A block of this size could go at this offset without touching a live one. This looks only at the
-// live blocks, and not at the lists.
-pub spec fn Allocator.has_room(self, offset: Size, size: Size) -> Bool {
-  size >= 256
-    and size.is_power_of_two()
-    and offset % size == 0
-    and offset + size <= @capacity
-    and Region { offset, size }.is_clear_of(@live)
-}
-
-// There'd be room for such a block if this live one were dropped.
-pub spec fn Allocator.has_room_without(self, block: Block, offset: Size, size: Size) -> Bool {
-  size >= 256
-    and size.is_power_of_two()
-    and offset % size == 0
-    and offset + size <= @capacity
-    and every other in @live {
-      other == block.region() or not Region { offset, size }.overlaps(other)
-    }
-}
-
-// There'd be room for a block of this size if this live one were dropped, and for none that's
-// larger.
-pub spec fn Allocator.is_largest_without(self, block: Block, largest: Size) -> Bool {
-  (any offset: Size { @has_room_without(block, offset, largest) }) and every offset: Size {
-    every size: Size {
-      if @has_room_without(block, offset, size) { size <= largest }
-    }
-  }
-}
-
-// The number that the allocator drew.
-pub spec fn Allocator.number(self) -> Int { @mark }
-
-pub spec fn Allocator.has_marked(self, block: Block) -> Bool {
-  block.mark == @mark or block.mark == ~@mark
-}
-
-// The block is live, and no stranger's has ever been taken for one.
-pub spec fn Allocator.holds(self, block: Block) -> Bool {
-  @is_used_properly and @live.has(block.region())
-}
-
-// The number of block sizes in a memory, from 256 bytes up to all of it.
-spec fn level_count(capacity: Size) -> Int { (capacity / 256).bit_width() }
-
-// The memory's size isn't a power of two from `smallest_block` to `max_capacity`.
-pub data BadCapacity { capacity: Int }
-
-BadCapacity is Shown {
-  fn text(self) -> Text {
-    "a memory's size has to be a power of two from {smallest_block} to {max_capacity} bytes, "
-      + "and {@capacity} isn't"
-  }
-}
-
-// No free block is large enough. Both sizes are in bytes.
-pub data NoRoom { requested: Int, largest_free: Size }
-
-NoRoom is Shown {
-  fn text(self) -> Text {
-    "no room for {@requested} bytes: the largest free block has {@largest_free}"
-  }
-}
-
-// A block can't grow that far, because of another block or the end of the memory. Both sizes are in
-// bytes.
-pub data OutOfReach { requested: Int, reach: Size }
-
-OutOfReach is Shown {
-  fn text(self) -> Text {
-    "no room to grow to {@requested} bytes: the block can reach only {@reach}"
-  }
-}
-
-// No free block would be large enough, even with the old block dropped. `largest` is the most that
-// the swap could have asked for. Both sizes are in bytes.
-pub data NoRoomToSwap { requested: Int, largest: Size }
-
-NoRoomToSwap is Shown {
-  fn text(self) -> Text {
-    "no room to swap for {@requested} bytes: the new block can have at most {@largest}"
-  }
-}
 
 // Returns an allocator for a memory of `capacity` bytes, all of them free. This is the only call
 // that uses the heap or Random, so make it before the music starts.
@@ -451,12 +345,6 @@ pub fn Allocator.resize(edit self, edit block: Block, size: Int) fails OutOfReac
   block = @block_at(block.offset, new_size)
 }
 
-fn Allocator.block_at(self, offset: Size, size: Size) -> Block {
-  proved require offset % smallest_block == 0 and size % smallest_block == 0 and size > 0
-
-  Block { offset, size, mark: if is_aligned(offset, size) { @mark } else { ~@mark } }
-}
-
 // Returns the largest size that a block could have now, which runs from its offset to the next live
 // block, or else to the end of the memory. Panics if the block is another allocator's.
 pub fn Allocator.reach(self, block: Block) -> Size {
@@ -577,12 +465,6 @@ fn Allocator.largest_if_freed(self, block: Block) -> Size {
   max(size_at(merged), @largest_free())
 }
 
-// Two allocators could draw the same mark, so this checks the range too.
-fn Allocator.check_owner(self, block: Block) {
-  is_marked = block.mark == @mark or block.mark == ~@mark
-  if not is_marked or block.offset + block.size > @capacity { reject_stranger() }
-}
-
 // Takes the smallest free block above a level, and halves it down to that level, leaving each upper
 // half free. Returns none if there's no such block.
 fn halve_down_to(edit lists: FreeLists, wanted: Level) -> Position? {
@@ -660,13 +542,6 @@ fn merge(
   proof whole_is_unlisted(lists, level, position)
   lists.push(level, position)
   proof listing_is_exact(unlisted, lists, live, level, position)
-}
-
-// proved.stet shows that a live block never gets here.
-fn reject_stranger() -> never { panic("the block is from another allocator") }
-
-fn Allocator.no_room(self, requested: Int) -> NoRoom {
-  NoRoom { requested, largest_free: @largest_free() }
 }
 
 // Says whether the size is a power of two and the offset is a multiple of it, as `allocate` leaves
