@@ -2,6 +2,9 @@
 //
 // It hands out offsets, and never sees the memory itself. Its records are in a table of its own, so
 // it can't disturb a sound, and a write past the end of a sound can't disturb it.
+//
+// This file has the allocator and its public calls, each with its claims. To read one without its
+// claims and proofs, run `stet doc buddy.stet --code`.
 
 pub module
 
@@ -16,7 +19,7 @@ import ./regions {
   region_between, tail_splits_off, whole_is_exact,
 }
 
-part blocks, failures, stretches, terms
+part blocks, failures, levels, stretches, terms
 part proofs/units, proofs/room, proofs/stretches, proofs/swaps
 
 const smallest_block_bits = 8
@@ -235,22 +238,6 @@ pub inline fn Allocator.free(edit self, take block: Block) {
   }
 }
 
-// Frees a block that has to go back in pieces.
-fn Allocator.free_unaligned(edit self, take block: Block) {
-  @check_owner(block)
-  Block { offset, size, .. } = take block
-  if @free_bytes + size > @capacity { reject_stranger() }
-  (start, stop) = (offset / smallest_block, (offset + size) / smallest_block)
-
-  spec found = @live.find(Region { offset, size })
-  @is_used_properly = proof_only(@is_used_properly and found is not none)
-  @live = proof_only(if found is some(index) { @live.without(index) } else { @live })
-  proof if @is_used_properly { live_comes_last(@lists, old @live, found else 0) }
-
-  change_stretch(edit @lists, :freed, start, stop, @live)
-  @free_bytes += size
-}
-
 // Trims a block or grows it, where it lies, to the smallest multiple of `smallest_block` that holds
 // `size` bytes. Fails if that's more than its reach. Panics if the block is another allocator's.
 pub fn Allocator.resize(edit self, edit block: Block, size: Int) fails OutOfReach {
@@ -447,113 +434,6 @@ pub fn Allocator.swap(edit self, edit block: Block, size: Int) fails NoRoomToSwa
   block = @allocate(size) catch _ { reject_stranger() }
 }
 
-// Returns what `largest_free()` would be after `free(block)`.
-fn Allocator.largest_if_freed(self, block: Block) -> Size {
-  proved require block.offset + block.size <= @capacity
-  claim if @holds(block) { @is_largest_without(block, result) }
-  claim FreeLists.is_buddy_free.calls.size <= 2 * level_count(@capacity)
-  claim FreeLists.is_stocked.calls.size <= level_count(@capacity)
-  claim never panics
-
-  (start, stop) = (block.offset / smallest_block, (block.offset + block.size) / smallest_block)
-  spec index = @live.find(block.region()) else 0
-  spec others = if @holds(block) { @live.without(index) } else { @live }
-  proof if @holds(block) { live_comes_last(@lists, @live, index) }
-
-  merged = highest_if_freed(@lists, start, stop, proof_only(others))
-  proof if @holds(block) { largest_is_merged_or_free(self, block, index, merged) }
-  max(size_at(merged), @largest_free())
-}
-
-// Takes the smallest free block above a level, and halves it down to that level, leaving each upper
-// half free. Returns none if there's no such block.
-fn halve_down_to(edit lists: FreeLists, wanted: Level) -> Position? {
-  proved require not lists.is_stocked(wanted)
-  claim (result is none) == ((old lists).lowest_stocked_above(wanted) is none)
-  claim if result is none { identical(lists, old lists) }
-  claim if result is some(position) {
-    is_block(lists.top(), wanted, position)
-      and lists.total() == (old lists).total() - length_at(wanted)
-  }
-
-  claim if result is some(position) and (old lists).lowest_stocked_above(wanted) is some(found) {
-    (old lists).has(found, position) and is_halved(old lists, lists, position, found, wanted, found)
-  }
-
-  claim FreeLists.is_stocked.calls.size <= (old lists).top()
-  claim if result is none { FreeLists.is_stocked.calls.size < (old lists).top() }
-  claim FreeLists.pop.calls.size <= 1 and FreeLists.push_first.calls.size < (old lists).top()
-  claim never panics
-
-  found = try lists.lowest_stocked_above(wanted)
-  position = try lists.pop(found)
-  for level in wanted..found {
-    invariant lists.total()
-      == (old lists).total() - length_at(found) + length_at(level) - length_at(wanted)
-    invariant is_halved(old lists, lists, position, found, wanted, level)
-    invariant FreeLists.push_first.calls.size == level - wanted
-
-    proof halves_are_blocks(lists.top(), found, position, level)
-    lists.push_first(level, position + length_at(level))
-  }
-
-  proof halves_are_blocks(lists.top(), found, position, wanted)
-  position
-}
-
-// Merges a block with its free buddy, and so on up, and lists the result. This also takes the whole
-// memory, whose bit means nothing. `live` is the other live blocks, which only the proof needs.
-fn merge(
-  edit lists: FreeLists,
-  first_level: Level,
-  first_position: Position,
-  live: ProofOnly<List<Region>>,
-) {
-  proved require is_block(lists.top(), first_level, first_position)
-  proved require first_level == lists.top() or lists.has_pair(first_level, first_position)
-  proved require lists.total() + length_at(first_level) <= lists.length()
-  claim lists.total() == (old lists).total() + length_at(first_level)
-  claim lists.highest_stocked() is some(highest) and highest >= first_level
-  spec is_proper = is_in_hand(old lists, live, first_level, first_position)
-  claim if is_proper { are_exact(lists, live) }
-  claim never panics
-
-  top = lists.top()
-  var level = first_level, position = first_position
-  while level < top {
-    invariant first_level <= level and is_block(top, level, position)
-    invariant level == top or lists.has_pair(level, position)
-    invariant lists.total() + length_at(level) == (old lists).total() + length_at(first_level)
-    invariant if is_proper { is_in_hand(lists, live, level, position) }
-
-    spec before = lists
-    lists.remove_buddy(level, position)
-    proof {
-      family_are_blocks(top, level, position)
-      merging_is_exact(before, lists, live, level, position)
-    }
-
-    position &= ~length_at(level)
-    level += 1
-    if not lists.is_buddy_free(level, position) { break }
-  }
-
-  spec unlisted = lists
-  proof whole_is_unlisted(lists, level, position)
-  lists.push(level, position)
-  proof listing_is_exact(unlisted, lists, live, level, position)
-}
-
 // Says whether the size is a power of two and the offset is a multiple of it, as `allocate` leaves
 // them.
 fn is_aligned(offset: Size, size: Size) -> Bool { size.is_power_of_two() and offset % size == 0 }
-
-// Returns the lowest level whose blocks hold `size` bytes.
-fn level_of(size: Int) -> Level {
-  require smallest_block <= size <= max_capacity
-  claim every level: Level { (size_at(level) >= size) == (level >= result) }
-
-  (size - 1).bit_width() - (smallest_block_bits - 1)
-}
-
-fn size_at(level: Level) -> Size { (smallest_block / 2) << level }

@@ -6,6 +6,40 @@ part of buddy
 // Where a stretch starts or ends, counted in smallest blocks.
 type Edge = Int where 0 <= it <= max_length
 
+// Frees a block that has to go back in pieces.
+fn Allocator.free_unaligned(edit self, take block: Block) {
+  @check_owner(block)
+  Block { offset, size, .. } = take block
+  if @free_bytes + size > @capacity { reject_stranger() }
+  (start, stop) = (offset / smallest_block, (offset + size) / smallest_block)
+
+  spec found = @live.find(Region { offset, size })
+  @is_used_properly = proof_only(@is_used_properly and found is not none)
+  @live = proof_only(if found is some(index) { @live.without(index) } else { @live })
+  proof if @is_used_properly { live_comes_last(@lists, old @live, found else 0) }
+
+  change_stretch(edit @lists, :freed, start, stop, @live)
+  @free_bytes += size
+}
+
+// Returns what `largest_free()` would be after `free(block)`.
+fn Allocator.largest_if_freed(self, block: Block) -> Size {
+  proved require block.offset + block.size <= @capacity
+  claim if @holds(block) { @is_largest_without(block, result) }
+  claim FreeLists.is_buddy_free.calls.size <= 2 * level_count(@capacity)
+  claim FreeLists.is_stocked.calls.size <= level_count(@capacity)
+  claim never panics
+
+  (start, stop) = (block.offset / smallest_block, (block.offset + block.size) / smallest_block)
+  spec index = @live.find(block.region()) else 0
+  spec others = if @holds(block) { @live.without(index) } else { @live }
+  proof if @holds(block) { live_comes_last(@lists, @live, index) }
+
+  merged = highest_if_freed(@lists, start, stop, proof_only(others))
+  proof if @holds(block) { largest_is_merged_or_free(self, block, index, merged) }
+  max(size_at(merged), @largest_free())
+}
+
 // Returns where the free stretch that follows a live block ends. `start` is that block's end.
 fn end_of_free(lists: FreeLists, start: Edge, live: ProofOnly<List<Region>>) -> Edge {
   proved require 0 < start <= lists.length()
