@@ -37,11 +37,11 @@ pub unique type Allocator {
   // The total size of the free blocks. One request can get at most `largest_free()` of it.
   pub readonly free_bytes: Size,
   lists: FreeLists,
-  mark: Mark,
+  number: AllocatorNumber,
   // The blocks that have been handed out, and haven't come back.
   pub readonly live: ProofOnly<List<Region>> = proof_only([]),
   // False once a call has freed or changed a block that wasn't live. That has to be from another
-  // allocator, which drew the same mark.
+  // allocator, which drew the same number.
   pub readonly is_used_properly: ProofOnly<Bool> = proof_only(true),
 } where capacity == lists.length() * smallest_block and smallest_block <= capacity <= max_capacity
   claim @capacity == size_at(@lists.top())
@@ -91,7 +91,7 @@ pub fn Allocator.new(capacity: Int) -> Allocator fails BadCapacity uses Random {
   var lists = FreeLists.new(top)
   lists.push(top, 0)
   proof whole_is_exact(lists)
-  Allocator { capacity, free_bytes: capacity, lists, mark: Random.below(Int.max_value()) }
+  Allocator { capacity, free_bytes: capacity, lists, number: Random.below(Int.max_value()) }
 }
 
 // Returns the size of the largest free block, or 0 if the memory is full.
@@ -168,7 +168,7 @@ pub inline fn Allocator.allocate(edit self, size: Int) -> Block fails NoRoom {
 
   proof cutting_is_exact(old @lists, @lists, @live, position, found, wanted)
   proof block_in_bytes(@lists.top(), wanted, position)
-  block = Block { offset: position * smallest_block, size: size_at(wanted), mark: @mark }
+  block = Block { offset: position * smallest_block, size: size_at(wanted), owner: @number }
   if @free_bytes < block.size { panic("more is listed than is free") }
   @free_bytes -= block.size
   @live = proof_only(@live + [block.region()])
@@ -178,7 +178,7 @@ pub inline fn Allocator.allocate(edit self, size: Int) -> Block fails NoRoom {
 // Takes back a block that this allocator handed out, and merges it with its buddy for as long as
 // that's free too. Panics if the block is another allocator's.
 pub inline fn Allocator.free(edit self, take block: Block) {
-  // It never returns for a block that has another mark.
+  // It never returns for a block with another number.
   claim (old self).has_marked(block)
 
   // The room that comes back can be used at once, and in one piece if it's aligned.
@@ -208,13 +208,15 @@ pub inline fn Allocator.free(edit self, take block: Block) {
   claim never allocates
   claim never frees
 
-  Block { offset, size, mark } = take block
-  if mark != @mark {
-    @free_unaligned(Block { offset, size, mark })
+  if not @owns(block, :aligned) {
+    @check_owner(block)
+    @free_unaligned(block)
     return
   }
 
-  // Two allocators could draw the same mark, and even then the table has to stay in order.
+  Block { offset, size, .. } = take block
+
+  // Two allocators could draw the same number, and even then the table has to stay in order.
   if offset >= @capacity or @free_bytes + size > @capacity { reject_stranger() }
 
   proof block_in_levels(@lists.top(), offset, size)
@@ -243,7 +245,7 @@ pub inline fn Allocator.free(edit self, take block: Block) {
 pub fn Allocator.resize(edit self, edit block: Block, size: Int) fails OutOfReach {
   require size >= 0
 
-  // It never returns for a block that has another mark.
+  // It never returns for a block with another number.
   claim (old self).has_marked(old block) and @has_marked(block)
 
   // A live block is never taken for a stranger's.
@@ -335,7 +337,7 @@ pub fn Allocator.resize(edit self, edit block: Block, size: Int) fails OutOfReac
 // Returns the largest size that a block could have now, which runs from its offset to the next live
 // block, or else to the end of the memory. Panics if the block is another allocator's.
 pub fn Allocator.reach(self, block: Block) -> Size {
-  // It never returns for a block that has another mark.
+  // It never returns for a block with another number.
   claim @has_marked(block)
 
   claim block.size <= result <= @capacity - block.offset and result % 256 == 0
@@ -368,7 +370,7 @@ pub fn Allocator.reach(self, block: Block) -> Size {
 pub fn Allocator.swap(edit self, edit block: Block, size: Int) fails NoRoomToSwap {
   require size >= 0
 
-  // It never returns for a block that has another mark, and never takes a live one for that.
+  // It never returns for a block with another number, and never takes a live one for that.
   claim (old self).has_marked(old block) and @has_marked(block)
   spec is_own = (old self).has_marked(old block) and (old self).holds(old block)
   claim before reject_stranger() { not is_own }
@@ -427,13 +429,11 @@ pub fn Allocator.swap(edit self, edit block: Block, size: Int) fails NoRoomToSwa
     sum_le(@live.without(index), _ => 0, region => region.size)
   }
 
-  @free(Block { offset: block.offset, size: block.size, mark: block.mark })
+  // `free` uses up a block, and the caller's is only lent, so it gets a copy. That's safe because
+  // nothing below can fail: the caller's block is replaced before it can be used again.
+  @free(Block { offset: block.offset, size: block.size, owner: block.owner })
   proof if is_own { freeing_makes_room(old self, self, block, index, largest) }
 
   // The room that was foreseen is there, so long as the block was live.
   block = @allocate(size) catch _ { reject_stranger() }
 }
-
-// Says whether the size is a power of two and the offset is a multiple of it, as `allocate` leaves
-// them.
-fn is_aligned(offset: Size, size: Size) -> Bool { size.is_power_of_two() and offset % size == 0 }

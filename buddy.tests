@@ -211,7 +211,7 @@ fn Trial.resize(edit self, index: Int, size: Int) {
   }
 
   expect answer == Span { offset: block.offset, size: block.size }
-  expect block.mark == @allocator.block_at(block.offset, block.size).mark
+  expect block.owner == @allocator.block_at(block.offset, block.size).owner
   if block.size == span.size { expect has_same_table(@allocator.lists, before.lists) }
   @model.live[index].size = block.size
   @compare()
@@ -283,11 +283,11 @@ fn Trial.twin(self) -> Trial {
 }
 
 fn Allocator.twin(self) -> Allocator {
-  Allocator { capacity: @capacity, free_bytes: @free_bytes, lists: @lists, mark: @mark }
+  Allocator { capacity: @capacity, free_bytes: @free_bytes, lists: @lists, number: @number }
 }
 
 // `==` can't be used on a unique type.
-fn Block.fields(self) -> (Int, Int, Int) { (@offset, @size, @mark) }
+fn Block.fields(self) -> (Int, Int, Int) { (@offset, @size, @owner) }
 
 // Returns what's on the free lists, in the order that requests would take it.
 fn Allocator.listed_blocks(self) -> List<Span> {
@@ -440,7 +440,7 @@ test "so does every call in the states that resizing can lead to" {
 fn largest_allocator() -> Allocator {
   var lists = largest_lists()
   lists.push(lists.top(), 0)
-  Allocator { capacity: max_capacity, free_bytes: max_capacity, lists, mark: 1 }
+  Allocator { capacity: max_capacity, free_bytes: max_capacity, lists, number: 1 }
 }
 
 test "the largest memory gives the same blocks as the plain allocator" (seed: u32) {

@@ -6,9 +6,10 @@ part of buddy
 // Where a stretch starts or ends, counted in smallest blocks.
 type Edge = Int where 0 <= it <= max_length
 
-// Frees a block that has to go back in pieces.
+// Frees one of this allocator's blocks that has to go back in pieces.
 fn Allocator.free_unaligned(edit self, take block: Block) {
-  @check_owner(block)
+  proved require block.offset + block.size <= @capacity
+
   Block { offset, size, .. } = take block
   if @free_bytes + size > @capacity { reject_stranger() }
   (start, stop) = (offset / smallest_block, (offset + size) / smallest_block)

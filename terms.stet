@@ -39,10 +39,11 @@ pub spec fn Allocator.is_largest_without(self, block: Block, largest: Size) -> B
 }
 
 // The number that the allocator drew.
-pub spec fn Allocator.number(self) -> Int { @mark }
+pub spec fn Allocator.number(self) -> Int { @number }
 
+// The block is marked with this allocator's number, in either of its forms.
 pub spec fn Allocator.has_marked(self, block: Block) -> Bool {
-  block.mark == @mark or block.mark == ~@mark
+  block.owner == @number or block.owner == ~@number
 }
 
 // The block is live, and no stranger's has ever been taken for one.

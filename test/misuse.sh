@@ -40,7 +40,7 @@ refused use-after-move 'allocator.free(block)' 'allocator.free(block)'
 refused unmet-trait 'allocator.free(copy block)' 'allocator.free(block)'
 refused private-field 'block.size = 512' 'allocator.free(block)'
 refused private-field 'block.offset = 256' 'allocator.free(block)'
-refused private-field 'allocator.free(Block { offset: 256, size: 256, mark: 0 })'
+refused private-field 'allocator.free(Block { offset: 256, size: 256, owner: 0 })'
 refused unmet-trait 'var twin = copy allocator' 'twin.free(block)' '_ = allocator.allocate(256)'
 
 # Resizing leaves nobody with the old size, and can't bring back a block that has been freed.

@@ -58,7 +58,7 @@ fn main() {
     if not panics(1024, 1024) { panic("a block that starts past the end was taken") }
     if not panics(0, 2048) { panic("a block that's larger than the memory was taken") }
     if panics(512, 512) {
-      panic("a block that's in range, and has the same mark, was refused")
+      panic("a block that's in range, and has the same number, was refused")
     }
 
     for call in Call.all {
