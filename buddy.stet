@@ -20,7 +20,7 @@ import ./regions {
 }
 
 part blocks, failures, levels, stretches, terms
-part proofs/units, proofs/room, proofs/stretches, proofs/swaps
+part proofs/units, proofs/live, proofs/room, proofs/stretches, proofs/swaps
 
 const smallest_block_bits = 8
 
@@ -214,7 +214,7 @@ pub inline fn Allocator.free(edit self, take block: Block) {
     return
   }
 
-  Block { offset, size, .. } = take block
+  (offset, size) = (block.offset, block.size)
 
   // Two allocators could draw the same number, and even then the table has to stay in order.
   if offset >= @capacity or @free_bytes + size > @capacity { reject_stranger() }
@@ -224,12 +224,9 @@ pub inline fn Allocator.free(edit self, take block: Block) {
   level = level_of(size)
   position = offset / smallest_block
 
-  spec found = @live.find(Region { offset, size })
-  @is_used_properly = proof_only(@is_used_properly and found is not none)
-  @live = proof_only(if found is some(index) { @live.without(index) } else { @live })
-  proof if @is_used_properly {
-    live_is_in_hand(@lists, old @live, found else 0, level, position)
-  }
+  spec index = @live.find(block.region()) else 0
+  update_live(edit @live, edit @is_used_properly, block, none)
+  proof if @is_used_properly { live_is_in_hand(@lists, old @live, index, level, position) }
 
   if @lists.is_buddy_free(level, position) {
     merge(edit @lists, level, position, @live)
@@ -298,34 +295,23 @@ pub fn Allocator.resize(edit self, edit block: Block, size: Int) fails OutOfReac
   new_size = max(size, 1).round_up(smallest_block)
   if new_size == block.size { return }
 
-  spec found = @live.find(block.region())
-  spec resized = Region { offset: block.offset, size: new_size }
-  @is_used_properly = proof_only(@is_used_properly and found is not none)
-  @live = proof_only(if found is some(index) { @live.with_item_at(index, resized) } else { @live })
-
-  proof if @is_used_properly {
-    sum_without(old @live, found else 0, region => region.size)
-    sum_le((old @live).without(found else 0), _ => 0, region => region.size)
-  }
-
+  proof live_bytes_can_return(self, block)
   free_bytes = @free_bytes + block.size - new_size
   if free_bytes > @capacity { reject_stranger() }
 
   old_end = (block.offset + block.size) / smallest_block
   new_end = (block.offset + new_size) / smallest_block
-  if new_end < old_end {
-    spec tail = region_between(new_end, old_end)
-    proof if @is_used_properly {
-      tail_splits_off(@lists, @live, old @live, found else 0, tail)
-    }
 
+  spec index = @live.find(block.region()) else 0
+  spec tail = region_between(min(old_end, new_end), max(old_end, new_end))
+  update_live(edit @live, edit @is_used_properly, block, new_size)
+
+  if new_end < old_end {
+    proof if @is_used_properly { tail_splits_off(@lists, @live, old @live, index, tail) }
     change_stretch(edit @lists, :freed, new_end, old_end, @live)
   } else {
-    spec tail = region_between(old_end, new_end)
     change_stretch(edit @lists, :taken, old_end, new_end, proof_only(old @live))
-    proof if @is_used_properly {
-      tail_splits_off(@lists, old @live, @live, found else 0, tail)
-    }
+    proof if @is_used_properly { tail_splits_off(@lists, old @live, @live, index, tail) }
   }
 
   prove free_bytes == @lists.total() * smallest_block
@@ -424,10 +410,7 @@ pub fn Allocator.swap(edit self, edit block: Block, size: Int) fails NoRoomToSwa
   if size > largest { fail NoRoomToSwap { requested: size, largest } }
 
   spec index = @live.find(block.region()) else 0
-  proof if is_own {
-    sum_without(@live, index, region => region.size)
-    sum_le(@live.without(index), _ => 0, region => region.size)
-  }
+  proof live_bytes_can_return(self, block)
 
   // `free` uses up a block, and the caller's is only lent, so it gets a copy. That's safe because
   // nothing below can fail: the caller's block is replaced before it can be used again.

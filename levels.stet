@@ -64,6 +64,8 @@ fn merge(
   claim lists.highest_stocked() is some(highest) and highest >= first_level
   spec is_proper = is_in_hand(old lists, live, first_level, first_position)
   claim if is_proper { are_exact(lists, live) }
+  claim FreeLists.is_buddy_free.calls.size < (old lists).top()
+  claim FreeLists.remove_buddy.calls.size < (old lists).top() and FreeLists.push.calls.size <= 1
   claim never panics
 
   top = lists.top()
@@ -73,6 +75,8 @@ fn merge(
     invariant level == top or lists.has_pair(level, position)
     invariant lists.total() + length_at(level) == (old lists).total() + length_at(first_level)
     invariant if is_proper { is_in_hand(lists, live, level, position) }
+    invariant FreeLists.is_buddy_free.calls.size < level
+    invariant FreeLists.remove_buddy.calls.size < level
 
     spec before = lists
     lists.remove_buddy(level, position)

@@ -1,7 +1,7 @@
 // A rule about a whole performance, which uses only what a caller can. Users can't import this
 // file.
 
-import ./buddy { Allocator, BadCapacity, Block }
+import ./buddy { Allocator, BadCapacity, Block, live_bytes_can_return }
 
 // A load has the sound's size, and a drop says which of the loaded sounds goes. A resize or a
 // swap says which one, and then its new size.
@@ -159,12 +159,7 @@ pub fn free_live(edit allocator: Allocator, take block: Block) {
   proved require allocator.has_marked(block)
   claim never panics
 
-  proof {
-    spec index = allocator.live.find(block.region()) else 0
-    sum_without(allocator.live, index, region => region.size)
-    sum_le(allocator.live.without(index), _ => 0, region => region.size)
-  }
-
+  proof live_bytes_can_return(allocator, block)
   allocator.free(block)
 }
 

@@ -10,14 +10,13 @@ type Edge = Int where 0 <= it <= max_length
 fn Allocator.free_unaligned(edit self, take block: Block) {
   proved require block.offset + block.size <= @capacity
 
-  Block { offset, size, .. } = take block
+  (offset, size) = (block.offset, block.size)
   if @free_bytes + size > @capacity { reject_stranger() }
   (start, stop) = (offset / smallest_block, (offset + size) / smallest_block)
 
-  spec found = @live.find(Region { offset, size })
-  @is_used_properly = proof_only(@is_used_properly and found is not none)
-  @live = proof_only(if found is some(index) { @live.without(index) } else { @live })
-  proof if @is_used_properly { live_comes_last(@lists, old @live, found else 0) }
+  spec index = @live.find(block.region()) else 0
+  update_live(edit @live, edit @is_used_properly, block, none)
+  proof if @is_used_properly { live_comes_last(@lists, old @live, index) }
 
   change_stretch(edit @lists, :freed, start, stop, @live)
   @free_bytes += size
