@@ -106,10 +106,16 @@ fn highest_if_freed(
   live: ProofOnly<List<Region>>,
 ) -> Level {
   proved require start < stop <= lists.length()
-  spec job = Job { change: :freed, stretch: region_between(start, stop), live, top: lists.top() }
-  spec is_proper = job.stretch.is_clear_of(live) and are_exact(lists, job.before())
+  spec update = StretchUpdate {
+    change: :freed,
+    stretch: region_between(start, stop),
+    live,
+    top: lists.top(),
+  }
+
+  spec is_proper = update.stretch.is_clear_of(live) and are_exact(lists, update.before())
   claim result <= lists.top()
-  claim if is_proper { is_highest_changed(job, result) }
+  claim if is_proper { is_highest_changed(update, result) }
   claim FreeLists.is_buddy_free.calls.size <= 2 * lists.top()
   claim never panics
 
@@ -117,7 +123,7 @@ fn highest_if_freed(
   var low = start, high = stop
   for level in 1..top {
     invariant is_edge(top, level, low) and is_edge(top, level, high) and low < high
-    invariant if is_proper { changes_just(job, level, low, high) }
+    invariant if is_proper { changes_just(update, level, low, high) }
     invariant FreeLists.is_buddy_free.calls.size <= 2 * (level - 1)
 
     length = length_at(level)
@@ -137,14 +143,14 @@ fn highest_if_freed(
     }
 
     proof if is_proper {
-      changes_go_up(lists, job, level, last_low, last_high, low, high)
-      if low == high { changes_stop(job, level, last_low, last_high, low) }
+      changes_go_up(lists, update, level, last_low, last_high, low, high)
+      if low == high { changes_stop(update, level, last_low, last_high, low) }
     }
 
     if low == high { return level }
   }
 
-  proof if is_proper { changes_stop(job, top, low, high, 0) }
+  proof if is_proper { changes_stop(update, top, low, high, 0) }
   top
 }
 
@@ -166,9 +172,15 @@ fn change_stretch(
   proved require change == :taken or lists.total() + stop - start <= lists.length()
   claim lists.length() == (old lists).length()
   claim lists.total() == (old lists).total() + gain(change, stop - start)
-  spec job = Job { change, stretch: region_between(start, stop), live, top: (old lists).top() }
-  spec is_proper = job.stretch.is_clear_of(live) and are_exact(old lists, job.before())
-  claim if is_proper { are_exact(lists, job.after()) }
+  spec update = StretchUpdate {
+    change,
+    stretch: region_between(start, stop),
+    live,
+    top: (old lists).top(),
+  }
+
+  spec is_proper = update.stretch.is_clear_of(live) and are_exact(old lists, update.before())
+  claim if is_proper { are_exact(lists, update.after()) }
   claim before reject_stranger() { change == :taken and not is_proper }
 
   claim FreeLists.is_buddy_free.calls.size <= 2 * (old lists).top()
@@ -177,24 +189,24 @@ fn change_stretch(
 
   top = lists.top()
   var low = start, high = stop
-  proof if is_proper { job_begins(lists, job, start, stop) }
+  proof if is_proper { update_begins(lists, update, start, stop) }
 
   for level in 1..top {
     invariant is_edge(top, level, low) and is_edge(top, level, high) and low <= high
     invariant lists.total() + gain(change, high - low)
       == (old lists).total() + gain(change, stop - start)
-    invariant if is_proper { is_done_below(lists, job, level, low, high) }
+    invariant if is_proper { is_done_below(lists, update, level, low, high) }
     invariant FreeLists.is_buddy_free.calls.size <= 2 * (level - 1)
     invariant FreeLists.remove_buddy.calls.size + FreeLists.push.calls.size <= 2 * (level - 1)
 
-    proof if is_proper and low == high { job_ends_early(lists, job, level, low) }
+    proof if is_proper and low == high { update_ends_early(lists, update, level, low) }
     if low == high { return }
     length = length_at(level)
     proof {
       edge_splits_pair(top, level, low)
       edge_splits_pair(top, level, high)
       edges_are_apart(top, level, low, high)
-      if is_proper { level_begins(lists, job, level, low, high) }
+      if is_proper { level_begins(lists, update, level, low, high) }
     }
 
     // The high end goes first, so that of two new free blocks, the lower is at the list's front.
@@ -202,7 +214,7 @@ fn change_stretch(
       spec (before, was) = (lists, high)
       high += if flip_pair(edit lists, change, level, high - length) { length } else { -length }
       proof if is_proper {
-        flipping_keeps_track(before, lists, job, level, was - length, low, was, low, high)
+        flipping_keeps_track(before, lists, update, level, was - length, low, was, low, high)
       }
     }
 
@@ -211,14 +223,14 @@ fn change_stretch(
       proof edges_are_apart(top, level, low, high)
       low += if flip_pair(edit lists, change, level, low) { -length } else { length }
       proof if is_proper {
-        flipping_keeps_track(before, lists, job, level, was, was, high, low, high)
+        flipping_keeps_track(before, lists, update, level, was, was, high, low, high)
       }
     }
 
-    proof if is_proper { level_ends(lists, job, level, low, high) }
+    proof if is_proper { level_ends(lists, update, level, low, high) }
   }
 
-  proof if is_proper and low == high { job_ends_early(lists, job, top, low) }
+  proof if is_proper and low == high { update_ends_early(lists, update, top, low) }
   if low == high { return }
 
   spec before = lists
@@ -226,7 +238,7 @@ fn change_stretch(
     edge_is_block(top, top, low)
     edge_is_block(top, top, high)
     if change == :freed { whole_is_unlisted(lists, top, 0) }
-    if is_proper { whole_changes(lists, job) }
+    if is_proper { whole_changes(lists, update) }
   }
 
   match change {
@@ -235,7 +247,7 @@ fn change_stretch(
     :taken => _ = lists.pop(top) else reject_stranger()
   }
 
-  proof if is_proper { job_ends_at_top(before, lists, job) }
+  proof if is_proper { update_ends_at_top(before, lists, update) }
 }
 
 // Frees or takes one half of a pair, which flips its bit. Returns whether the other half is wholly

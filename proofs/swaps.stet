@@ -2,21 +2,23 @@
 
 part of buddy
 
-// Of this level's blocks, the job changes just those in `low..high`.
-spec fn changes_just(job: Job, level: Level, low: Int, high: Int) -> Bool {
+// Of this level's blocks, the update changes just those in `low..high`.
+spec fn changes_just(update: StretchUpdate, level: Level, low: Int, high: Int) -> Bool {
   opaque
   every at: Position {
-    if is_block(job.top, level, at) { job.changes(level, at) == (low <= at < high) }
+    if is_block(update.top, level, at) { update.changes(level, at) == (low <= at < high) }
   }
 }
 
-// The job changes a block of this level, and none that's larger.
-spec fn is_highest_changed(job: Job, level: Level) -> Bool {
+// The update changes a block of this level, and none that's larger.
+spec fn is_highest_changed(update: StretchUpdate, level: Level) -> Bool {
   opaque
-  (any at: Position { is_block(job.top, level, at) and job.changes(level, at) })
+  (any at: Position {
+    is_block(update.top, level, at) and update.changes(level, at)
+  })
     and every higher: Level {
       every at: Position {
-        if higher > level and is_block(job.top, higher, at) { not job.changes(higher, at) }
+        if higher > level and is_block(update.top, higher, at) { not update.changes(higher, at) }
       }
     }
 }
@@ -24,26 +26,26 @@ spec fn is_highest_changed(job: Job, level: Level) -> Bool {
 // An end that splits a pair moves out if the other half is free, and otherwise in.
 proof fn changes_go_up(
   lists: FreeLists,
-  job: Job,
+  update: StretchUpdate,
   level: Level,
   low: Int,
   high: Int,
   new_low: Int,
   new_high: Int,
 ) {
-  require job.change == :freed, lists.top() == job.top, are_exact(lists, job.before())
-  require level < job.top, is_edge(job.top, level, low), is_edge(job.top, level, high)
-  require 0 <= low < high <= length_at(job.top), changes_just(job, level, low, high)
+  require update.change == :freed, lists.top() == update.top, are_exact(lists, update.before())
+  require level < update.top, is_edge(update.top, level, low), is_edge(update.top, level, high)
+  require 0 <= low < high <= length_at(update.top), changes_just(update, level, low, high)
 
   spec length = length_at(level)
 
-  require if is_edge(job.top, level + 1, low) {
+  require if is_edge(update.top, level + 1, low) {
     new_low == low
   } else {
     new_low == if lists.has_pair(level, low) { low - length } else { low + length }
   }
 
-  require if is_edge(job.top, level + 1, high) {
+  require if is_edge(update.top, level + 1, high) {
     new_high == high
   } else {
     length <= high
@@ -51,62 +53,70 @@ proof fn changes_go_up(
         == if lists.has_pair(level, high - length) { high + length } else { high - length }
   }
 
-  claim changes_just(job, level + 1, new_low, new_high)
+  claim changes_just(update, level + 1, new_low, new_high)
 
-  edge_splits_pair(job.top, level, low)
-  edge_splits_pair(job.top, level, high)
+  edge_splits_pair(update.top, level, low)
+  edge_splits_pair(update.top, level, high)
   prove every at: Position {
-    if is_block(job.top, level + 1, at) { job.changes(level + 1, at) == (new_low <= at < new_high) }
+    if is_block(update.top, level + 1, at) {
+      update.changes(level + 1, at) == (new_low <= at < new_high)
+    }
   } by {
-    halves_are_blocks(job.top, level + 1, at, level)
-    parent_changes(lists, job, level, at)
-    edges_are_apart(job.top, level + 1, at, new_low)
-    edges_are_apart(job.top, level + 1, at, new_high)
+    halves_are_blocks(update.top, level + 1, at, level)
+    parent_changes(lists, update, level, at)
+    edges_are_apart(update.top, level + 1, at, new_low)
+    edges_are_apart(update.top, level + 1, at, new_high)
   }
 }
 
 // A block becomes wholly free if both halves do, or if one does and their bit is set.
-proof fn parent_changes(lists: FreeLists, job: Job, level: Level, lower: Position) {
-  require job.change == :freed, lists.top() == job.top, are_exact(lists, job.before())
-  require level < job.top, is_block(job.top, level + 1, lower)
+proof fn parent_changes(lists: FreeLists, update: StretchUpdate, level: Level, lower: Position) {
+  require update.change == :freed, lists.top() == update.top, are_exact(lists, update.before())
+  require level < update.top, is_block(update.top, level + 1, lower)
 
   spec upper = lower + length_at(level)
   claim upper < max_length and lists.has_pair(level, upper) == lists.has_pair(level, lower)
-  claim job.changes(level + 1, lower)
-    == if job.changes(level, lower) == job.changes(level, upper) {
-      job.changes(level, lower)
+  claim update.changes(level + 1, lower)
+    == if update.changes(level, lower) == update.changes(level, upper) {
+      update.changes(level, lower)
     } else {
       lists.has_pair(level, lower)
     }
 
-  halves_are_blocks(job.top, level + 1, lower, level)
-  buddies_are_halves(job.top, level, lower)
-  buddies_are_halves(job.top, level, upper)
-  pair_changes(job, level, lower)
-  pair_changes(job, level, upper)
+  halves_are_blocks(update.top, level + 1, lower, level)
+  buddies_are_halves(update.top, level, lower)
+  buddies_are_halves(update.top, level, upper)
+  pair_changes(update, level, lower)
+  pair_changes(update, level, upper)
 }
 
-proof fn changes_stop(job: Job, level: Level, low: Int, high: Int, edge: Int) {
-  require is_edge(job.top, level, low), is_edge(job.top, level, high), low < high
-  require changes_just(job, level, low, high)
-  require level == job.top or (level < job.top and changes_just(job, level + 1, edge, edge))
-  claim is_highest_changed(job, level)
+proof fn changes_stop(update: StretchUpdate, level: Level, low: Int, high: Int, edge: Int) {
+  require is_edge(update.top, level, low), is_edge(update.top, level, high), low < high
+  require changes_just(update, level, low, high)
+  require level == update.top
+    or (level < update.top and changes_just(update, level + 1, edge, edge))
+  claim is_highest_changed(update, level)
 
   prove every higher: Level {
     every at: Position {
-      if higher > level and is_block(job.top, higher, at) { not job.changes(higher, at) }
+      if higher > level and is_block(update.top, higher, at) { not update.changes(higher, at) }
     }
   } by {
-    if higher > level and is_block(job.top, higher, at) {
-      nothing_changes_above(job, level + 1, higher, at)
+    if higher > level and is_block(update.top, higher, at) {
+      nothing_changes_above(update, level + 1, higher, at)
     }
   }
 }
 
-spec fn Allocator.freeing(self, index: Int) -> Job {
+spec fn Allocator.freeing(self, index: Int) -> StretchUpdate {
   require 0 <= index < @live.size
 
-  Job { change: :freed, stretch: @live[index], live: @live.without(index), top: @lists.top() }
+  StretchUpdate {
+    change: :freed,
+    stretch: @live[index],
+    live: @live.without(index),
+    top: @lists.top(),
+  }
 }
 
 // The room that a drop leaves was either there before, or is a block that the drop changes.
@@ -119,16 +129,16 @@ proof fn room_is_old_or_changed(
 ) {
   require allocator.is_used_properly, allocator.live.find(block.region()) == index
 
-  spec job = allocator.freeing(index)
+  spec update = allocator.freeing(index)
   claim if allocator.has_room_without(block, offset, size)
       and not allocator.has_room(offset, size) {
     size == size_at(level_of(size))
-      and is_block(job.top, level_of(size), offset / smallest_block)
-      and job.changes(level_of(size), offset / smallest_block)
+      and is_block(update.top, level_of(size), offset / smallest_block)
+      and update.changes(level_of(size), offset / smallest_block)
   }
 
   if allocator.has_room_without(block, offset, size) {
-    block_in_levels(job.top, offset, size)
+    block_in_levels(update.top, offset, size)
     others_are_the_rest(allocator.live, index, Region { offset, size })
   }
 }
@@ -160,9 +170,9 @@ proof fn largest_is_merged_or_free(allocator: Allocator, block: Block, index: In
   spec largest = max(size_at(merged), allocator.largest_free())
   claim allocator.is_largest_without(block, largest)
 
-  spec job = allocator.freeing(index)
+  spec update = allocator.freeing(index)
   prove every at: Position {
-    if is_block(job.top, merged, at) and job.changes(merged, at) {
+    if is_block(update.top, merged, at) and update.changes(merged, at) {
       allocator.has_room_without(block, at * smallest_block, size_at(merged))
     }
   } by {
