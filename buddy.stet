@@ -15,8 +15,8 @@ import ./free_lists {
 }
 import ./regions {
   are_apart, are_exact, clear_is_stocked, cutting_is_exact, is_free, is_halved, is_in_hand,
-  listed_is_clear, listing_is_exact, live_comes_last, live_is_in_hand, merging_is_exact, region_at,
-  region_between, tail_splits_off, whole_is_exact,
+  listed_is_clear, listing_is_exact, live_comes_last, merging_is_exact, region_at, region_between,
+  tail_splits_off, whole_is_exact,
 }
 
 part blocks, failures, levels, stretches, terms
@@ -226,7 +226,10 @@ pub inline fn Allocator.free(edit self, take block: Block) {
 
   spec index = @live.find(block.region()) else 0
   update_live(edit @live, edit @is_used_properly, block, none)
-  proof if @is_used_properly { live_is_in_hand(@lists, old @live, index, level, position) }
+  prove if @is_used_properly { is_in_hand(@lists, @live, level, position) } by {
+    live_comes_last(@lists, old @live, index)
+    unfold is_in_hand(@lists, @live, level, position)
+  }
 
   if @lists.is_buddy_free(level, position) {
     merge(edit @lists, level, position, @live)

@@ -1,5 +1,10 @@
-// A rule about a whole performance, which uses only what a caller can. Users can't import this
-// file.
+// The rules that span several calls, or several allocators:
+// - No performance overlaps two blocks, loses memory or panics (`perform`).
+// - A swap is a drop and then a load (`swap_is_drop_and_load`).
+// - An allocator takes back its own live blocks (`free_live`), and never takes a block with another
+//   number (`strangers_share_no_block`).
+//
+// They use only what a caller can. Users can't import this file.
 
 import ./buddy { Allocator, BadCapacity, Block, live_bytes_can_return }
 
@@ -23,15 +28,7 @@ pub fn perform(capacity: Int, cues: [Cue]) fails BadCapacity {
     match cue {
       :load(size) => {
         block = allocator.allocate(size) catch _ { continue }
-        if block.size < size { panic("a block is too small") }
-        if block.offset % block.size != 0 { panic("a block isn't aligned") }
-        if block.offset + block.size > capacity { panic("a block reaches outside the memory") }
-        for other in loaded {
-          is_before = block.offset + block.size <= other.offset
-          is_after = block.offset >= other.offset + other.size
-          if not (is_before or is_after) { panic("two blocks overlap") }
-        }
-
+        check_new_block(block, size, capacity, loaded)
         loaded.push(block)
       }
       :drop(index) => if index < loaded.size {
@@ -105,17 +102,23 @@ fn swap_checked(edit allocator: Allocator, edit loaded: List<Block>, index: Size
   }
 
   block = loaded.remove(index)
+  prove allocator.live[loaded.size] == block.region()
+  prove every at, other in loaded { allocator.live[at] == other.region() }
+  check_new_block(block, size, allocator.capacity, loaded)
+  loaded.push(block)
+}
+
+// Panics if the block that a load or a swap gave for `size` bytes breaks a rule. It's inline so
+// that each caller's proof shows that it doesn't.
+inline fn check_new_block(block: Block, size: Size, capacity: Int, others: [Block]) {
   if block.size < size { panic("a block is too small") }
   if block.offset % block.size != 0 { panic("a block isn't aligned") }
-  if block.offset + block.size > allocator.capacity { panic("a block reaches outside the memory") }
-  for at, other in loaded {
-    prove not allocator.live[at].overlaps(allocator.live[loaded.size])
+  if block.offset + block.size > capacity { panic("a block reaches outside the memory") }
+  for other in others {
     is_before = block.offset + block.size <= other.offset
     is_after = block.offset >= other.offset + other.size
     if not (is_before or is_after) { panic("two blocks overlap") }
   }
-
-  loaded.push(block)
 }
 
 // Swaps a block in one allocator, and drops and loads in its twin. They succeed or fail together.
@@ -155,8 +158,7 @@ pub fn swap_is_drop_and_load(
 
 // A live block is never taken for a stranger's.
 pub fn free_live(edit allocator: Allocator, take block: Block) {
-  proved require allocator.is_used_properly and allocator.live.has(block.region())
-  proved require allocator.has_marked(block)
+  proved require allocator.holds(block) and allocator.has_marked(block)
   claim never panics
 
   proof live_bytes_can_return(allocator, block)

@@ -211,28 +211,6 @@ pub proof fn listing_is_exact(
   }
 }
 
-// A live block can be taken in hand, wherever it is in the list.
-pub proof fn live_is_in_hand(
-  lists: FreeLists,
-  live: [Region],
-  index: Int,
-  level: Level,
-  position: Position,
-) {
-  require are_exact(lists, live),
-    are_apart(live),
-    0 <= index < live.size,
-    live[index] == region_at(level, position)
-  claim is_in_hand(lists, live.without(index), level, position)
-
-  spec held = live.without(index) + [region_at(level, position)]
-  prove every other: Level {
-    every at: Position {
-      is_free(held, lists.top(), other, at) == is_free(live, lists.top(), other, at)
-    }
-  }
-}
-
 // With no live block, the lists are exact if they have the whole memory and nothing else.
 pub proof fn whole_is_exact(lists: FreeLists) {
   require every level: Level {
