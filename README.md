@@ -231,7 +231,7 @@ To read the claims, start with proved.stet, which plays any performance through 
 - Which free block a request gets: the lower part of the smallest that holds it, and of those the one that became free last. What a trim, a growth or a drop leaves became free in that call, and of two of one size, the lower is used first.
 - No call walks a list, or does work for each byte of a block. test/long_lists.stet makes each kind of call beside a list of millions of blocks, and gives up if that's slow. test/long_stretches.stet does the same for a block of nearly 64 MiB, which it grows, trims, swaps and drops a million times.
 - The whole table is mapped in `Allocator.new`. test/mapped_table.stet counts page faults, on Linux. The pages aren't locked, so a system that swaps could still take them away.
-- Different allocators draw different numbers, so that a stranger's block panics (strangers.tests). That's tested with the counter above, and with random numbers, where it's a matter of chance. If two did draw the same, a block that's out of range would still panic (test/stranger_block.stet), but any other could lead to two sounds getting the same bytes.
+- Different allocators draw different numbers, so that a stranger's block panics (strangers.tests). That's tested with the counter above, and with random numbers, where it's a matter of chance. If two did draw the same, a block that's out of range would still panic, but any other could lead to two sounds getting the same bytes.
 - A block can't be copied, made up or changed except by `resize` or `swap`, and an allocator can't be copied. The proofs rely on that, and test/misuse.sh has the compiler refuse each of them.
 - The examples above and the demo. In both, a take keeps every byte up to its reach, a pad keeps its old sound just when neither a swap nor a resize can hold the new one, and no other sound changes. demo/main.tests tries that in generated memories, and in every pattern of eight used or free parts. test/readme.sh checks that each example here is a file in examples/, and prints what it says.
 - What `NoRoom`, `OutOfReach` and `BadCapacity` hold, and the message of each failure.

@@ -1,7 +1,6 @@
 import random
-import sim
-import tasks
 import ./free_lists { has_same_table, largest_lists }
+import ./helpers { panics }
 import ./model { Model, Span }
 import ./plain { PlainAllocator }
 
@@ -60,13 +59,12 @@ test "a request that's too large is refused, however large it is" {
 }
 
 test "loading a negative size panics, even when the memory is full" {
-  sim.allow_panics(1)
   is_full = each(false, true)
-  expect tasks.isolated(() => {
+  expect panics(() => {
     var allocator = Allocator.new(1024)
     if is_full { _ = allocator.allocate(1024) }
     _ = allocator.allocate(-1)
-  }) fails tasks.StopReport { .. }
+  })
 }
 
 test "two buddies merge, whichever comes back first" {
@@ -120,19 +118,6 @@ test "the whole memory comes back, whatever was listed before" {
     allocator.free(block)
     expect allocator.listed_blocks() == [Span { offset: 0, size: allocator.capacity }]
   }
-}
-
-test "a block from the last song's allocator can't free a sound of this song's" {
-  sim.allow_panics(1)
-  expect tasks.isolated(() => {
-    var allocator = Allocator.new(1024)
-    last_hit = allocator.allocate(256)
-
-    allocator = Allocator.new(1024)
-    playing = allocator.allocate(256)
-    allocator.free(last_hit)
-    (playing.offset, allocator.allocate(256).offset)
-  }) fails tasks.StopReport { .. }
 }
 
 test "a block reaches to the next live one, or else to the end of the memory" {

@@ -1,13 +1,9 @@
 // Examples of trimming and growing, through the calls that an importer has.
 
-import sim
-import tasks
 import ./buddy { Allocator, Block, NoRoom, OutOfReach }
+import ./helpers { panics, room }
 
 const mib = 1 << 20
-
-// Returns the free total, and the largest free block.
-fn room(allocator: Allocator) -> (Int, Int) { (allocator.free_bytes, allocator.largest_free()) }
 
 // Loads sounds of these sizes, and returns their offsets.
 fn offsets(edit allocator: Allocator, sizes: [Int]) -> List<Int> {
@@ -131,33 +127,12 @@ test "a take grows until the memory ends, and is then trimmed" {
   expect allocator.largest_free() == 64 * mib
 }
 
-test "another allocator's block can't be resized, even to the size that it has" {
-  sim.allow_panics(1)
-  size = each(0, 256, 512, Int.max_value())
-  expect tasks.isolated(() => {
-    var first = Allocator.new(1024), second = Allocator.new(1024)
-    _ = first.allocate(256)
-    var stranger = second.allocate(256)
-    first.resize(edit stranger, size)
-  }) fails tasks.StopReport { .. }
-}
-
-test "asking for the reach of another allocator's block panics" {
-  sim.allow_panics(1)
-  expect tasks.isolated(() => {
-    var first = Allocator.new(1024), second = Allocator.new(1024)
-    _ = first.allocate(256)
-    first.reach(second.allocate(256))
-  }) fails tasks.StopReport { .. }
-}
-
 test "resizing to a negative size panics" {
-  sim.allow_panics(1)
   size = each(-1, Int.min_value())
-  expect tasks.isolated(() => {
+  expect panics(() => {
     var allocator = Allocator.new(1024), block = allocator.allocate(256)
     allocator.resize(edit block, size)
-  }) fails tasks.StopReport { .. }
+  })
 }
 
 test "a hit in a trimmed loop's tail keeps the loop's block from forming again" {

@@ -1,11 +1,7 @@
 // Examples of swapping one sound for another, through the calls that an importer has.
 
-import sim
-import tasks
 import ./buddy { Allocator, NoRoomToSwap, OutOfReach }
-
-// Returns the free total, and the largest free block.
-fn room(allocator: Allocator) -> (Int, Int) { (allocator.free_bytes, allocator.largest_free()) }
+import ./helpers { panics, room }
 
 test "the old sound's room counts for the new one, in a memory that's full" {
   var allocator = Allocator.new(4096), block = allocator.allocate(4096)
@@ -124,24 +120,12 @@ test "the smallest memory's one block can be swapped, but can't get any larger" 
   expect allocator.largest_free() == 256
 }
 
-test "another allocator's block can't be swapped, even for a size that would be refused" {
-  sim.allow_panics(1)
-  size = each(256, Int.max_value())
-  expect tasks.isolated(() => {
-    var first = Allocator.new(1024), second = Allocator.new(1024)
-    _ = first.allocate(256)
-    var stranger = second.allocate(256)
-    first.swap(edit stranger, size)
-  }) fails tasks.StopReport { .. }
-}
-
 test "swapping for a negative size panics" {
-  sim.allow_panics(1)
   size = each(-1, Int.min_value())
-  expect tasks.isolated(() => {
+  expect panics(() => {
     var allocator = Allocator.new(1024), block = allocator.allocate(256)
     allocator.swap(edit block, size)
-  }) fails tasks.StopReport { .. }
+  })
 }
 
 expect "{NoRoomToSwap { requested: 2049, largest: 2048 }}"
