@@ -2,7 +2,10 @@
 
 import sim
 import tasks
-import ./buddy { Allocator }
+import ./buddy { Allocator, Block }
+import ./model { Span }
+
+pub fn span_of(block: Block) -> Span { Span { offset: block.offset, size: block.size } }
 
 // Returns the free total, and the largest free block.
 pub fn room(allocator: Allocator) -> (Int, Int) { (allocator.free_bytes, allocator.largest_free()) }

@@ -1,4 +1,4 @@
-import ../model { Span }
+import ../helpers { span_of }
 import ../plain { PlainAllocator }
 
 test "a short performance fills the memory, and breaks no rule" {
@@ -17,14 +17,12 @@ data Understudy { plain: PlainAllocator }
 
 Understudy is Listener {
   fn loaded(edit self, cue: Cue, block: Block) {
-    expect @plain.allocate(cue.length) == Span { offset: block.offset, size: block.size }
+    expect @plain.allocate(cue.length) == span_of(block)
   }
 
   fn refused(edit self, cue: Cue) { expect @plain.allocate(cue.length) is none }
 
-  fn dropped(edit self, _slot: u16, block: Block) {
-    @plain.free(Span { offset: block.offset, size: block.size })
-  }
+  fn dropped(edit self, _slot: u16, block: Block) { @plain.free(span_of(block)) }
 }
 
 test "a whole song gets the same blocks as from the plain allocator" {
