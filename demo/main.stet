@@ -1,7 +1,9 @@
 // A keyboard with 1 MiB of sound memory, which swaps its sounds and records while a drum loop keeps
-// playing.
+// playing. It changes pads and records takes by README.md's examples.
 
 import buddy { Allocator, Block }
+import ../examples/pads { change_pad }
+import ../examples/recording { Take }
 
 // A block is often larger than its sound, so the sound keeps its own length.
 data Sound { name: Text, block: Block, length: Size }
@@ -25,76 +27,70 @@ fn Keyboard.load(edit self, name: Str, samples: [u8]) {
 
 // Puts a new sound in place of an old one, which stays if there's no room.
 fn Keyboard.swap(edit self, old_name: Str, name: Str, samples: [u8]) {
-  edit sound = @sounds.first_where(each => each.name == old_name) else return
-  @allocator.swap(edit sound.block, samples.size) catch no_swap {
-    // A swap needs an aligned power of two, but the sound may still fit where the old one lies.
-    @allocator.resize(edit sound.block, samples.size) catch no_resize {
-      most = max(no_swap.largest, no_resize.reach)
-      Console.print("keep {old_name}: no room for {samples.size} bytes, but {most} would have fit")
-      return
-    }
-  }
+  index = @find(old_name) else return
+  edit sound = @sounds[index]
+  if not change_pad(edit @allocator, edit @memory, edit sound.block, samples, old_name) { return }
 
   (offset, size) = (sound.block.offset, sound.block.size)
-  @memory[offset..offset + samples.size].copy_from(samples)
   Console.print("swap {old_name} for {name}: a block of {size} bytes at {offset}")
   sound.name = name
   sound.length = samples.size
 }
 
 // Records without knowing how long the player will go on, and stops early if the room runs out.
-// A take can't be played again, so it holds the largest free block until it ends.
 fn Keyboard.record(edit self, name: Str, input: [u8]) {
-  var block = @allocator.allocate(@allocator.largest_free()) catch _ {
+  var voice = Take.begin(edit @allocator) else {
     Console.print("skip {name}: the memory is full")
     return
   }
 
-  Console.print("record {name}: a block of {block.size} bytes at {block.offset}")
-  var length = 0
-  for sample in input {
-    if length == block.size {
-      reach = @allocator.reach(block)
-      if length == reach {
-        Console.print("stop {name}: the room ran out after {length} bytes")
-        break
-      }
-
-      @allocator.resize(edit block, reach) catch _ { panic("it's within reach") }
-      Console.print("grow {name}: a block of {block.size} bytes")
+  Console.print("record {name}: a block of {voice.block.size} bytes at {voice.block.offset}")
+  for buffer in input.chunks(4410) {
+    held = voice.block.size
+    is_kept = voice.add(edit @allocator, edit @memory, buffer)
+    if voice.block.size > held {
+      Console.print("grow {name}: a block of {voice.block.size} bytes")
     }
 
-    @memory[block.offset + length] = sample
-    length += 1
+    if not is_kept {
+      Console.print("stop {name}: the room ran out after {voice.length} bytes")
+      break
+    }
   }
 
-  var sound = Sound { name, block, length }
-  sound.trim(edit @allocator)
-  @sounds.push(sound)
+  voice.end(edit @allocator)
+  Console.print("trim {name}: a block of {voice.block.size} bytes")
+  @keep(name, voice)
 }
 
-fn Keyboard.trim(edit self, name: Str) {
-  edit sound = @sounds.first_where(each => each.name == name) else return
-  sound.trim(edit @allocator)
+// Adds a take that has ended to the sounds.
+fn Keyboard.keep(edit self, name: Str, take ended: Take) {
+  Take { block, length } = take ended
+  @sounds.push(Sound { name, block, length })
 }
 
 // Gives back the part of a sound's block that it doesn't use.
-fn Sound.trim(edit self, edit allocator: Allocator) {
-  allocator.resize(edit @block, @length) catch _ { panic("trimming always succeeds") }
-  Console.print("trim {@name}: a block of {@block.size} bytes")
+fn Keyboard.trim(edit self, name: Str) {
+  index = @find(name) else return
+  edit sound = @sounds[index]
+  @allocator.resize(edit sound.block, sound.length) catch _ { panic("trimming always succeeds") }
+  Console.print("trim {name}: a block of {sound.block.size} bytes")
 }
 
 fn Keyboard.drop(edit self, name: Str) {
-  index = @sounds.find_where(sound => sound.name == name) else return
+  index = @find(name) else return
   sound = @sounds.swap_remove(index)
   @allocator.free(take sound.block)
   Console.print("drop {name}: the largest free block has {@allocator.largest_free()} bytes")
 }
 
 fn Keyboard.samples(self, name: Str) -> [u8]? {
-  sound = try @sounds.first_where(each => each.name == name)
+  sound = @sounds[try @find(name)]
   @memory[sound.block.offset..sound.block.offset + sound.length]
 }
+
+// Returns a sound's position in `sounds`.
+fn Keyboard.find(self, name: Str) -> Int? { @sounds.find_where(sound => sound.name == name) }
 
 fn sawtooth(length: Size, period: Int) -> List<u8> {
   List.filled_by(length, at => u8(at % period * 256 / period))

@@ -67,18 +67,13 @@ fn Keyboard.record_in(edit self, way: Way, played: [u8]) -> Text {
   with Console = edit stdout {
     match way {
       :readme => if recording.record(edit @allocator, edit @memory, played) is some(ended) {
-        @keep(ended)
+        @keep("take", ended)
       }
       :demo => @record("take", played)
     }
   }
 
   stdout.out.utf8_lossy()
-}
-
-fn Keyboard.keep(edit self, take ended: Take) {
-  Take { block, length } = take ended
-  @sounds.push(Sound { name: "take", block, length })
 }
 
 // Records in README.md's way, and does something else before each buffer, given its number.
@@ -90,7 +85,7 @@ fn Keyboard.record_while(edit self, played: [u8], meanwhile: fn(edit Keyboard, I
   }
 
   voice.end(edit @allocator)
-  @keep(voice)
+  @keep("take", voice)
 }
 
 fn Keyboard.plays(self, name: Str, expected: [u8]) -> Bool {
@@ -98,7 +93,7 @@ fn Keyboard.plays(self, name: Str, expected: [u8]) -> Bool {
 }
 
 fn Keyboard.place(self, name: Str) -> Text? {
-  sound = try @sounds.first_where(each => each.name == name)
+  sound = @sounds[try @find(name)]
   "{sound.block.size} bytes at {sound.block.offset}"
 }
 
@@ -268,7 +263,7 @@ test "a load can land in a take's reach, and the take then stops there" {
   expect keyboard.place("strings") == "131072 bytes at 262144"
   expect not voice.add(edit keyboard.allocator, edit keyboard.memory, played)
   voice.end(edit keyboard.allocator)
-  keyboard.keep(voice)
+  keyboard.keep("take", voice)
   expect keyboard.plays("take", played[..262_144]) and keyboard.plays("strings", strings)
 }
 
@@ -289,7 +284,7 @@ test "a take goes on to the last byte of its reach, and only then says that it s
 
 // The distance from a sound to the next, or to the end of the memory, without asking the allocator.
 fn Keyboard.gap_at(self, name: Str) -> Size {
-  sound = @sounds.first_where(each => each.name == name) else panic("there's no such sound")
+  sound = @sounds[@find(name) else panic("there's no such sound")]
   starts = @sounds.map(other => other.block.offset).filter(start => start > sound.block.offset)
   (starts.min() else @memory.size) - sound.block.offset
 }
@@ -365,7 +360,8 @@ fn Keyboard.change_in(edit self, way: Way, name: Str, samples: [u8]) -> Text {
   with Console = edit stdout {
     match way {
       :readme => {
-        edit pad = @sounds.first_where(each => each.name == name) else panic("there's no such pad")
+        index = @find(name) else panic("there's no such pad")
+        edit pad = @sounds[index]
         if pads.change_pad(edit @allocator, edit @memory, edit pad.block, samples) {
           pad.length = samples.size
         }

@@ -6,11 +6,12 @@ pub fn change_pad(
   edit memory: [u8],
   edit pad: Block,
   sound: [u8],
+  name: Str = "pad",
 ) -> Bool {
   allocator.swap(edit pad, sound.size) catch no_swap {
     allocator.resize(edit pad, sound.size) catch no_resize {
       most = max(no_swap.largest, no_resize.reach)
-      Console.print("keep pad: no room for {sound.size} bytes, but {most} would have fit")
+      Console.print("keep {name}: no room for {sound.size} bytes, but {most} would have fit")
       return false
     }
   }
