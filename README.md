@@ -234,7 +234,7 @@ To read the claims, start with proved.stet, which plays any performance through 
 - The whole table is mapped in `Allocator.new`. test/mapped_table.stet counts page faults, on Linux. The pages aren't locked, so a system that swaps could still take them away.
 - Different allocators draw different numbers, so that a stranger's block panics (strangers.tests). That's tested with the counter above, and with random numbers, where it's a matter of chance. If two did draw the same, a block that's out of range would still panic, but any other could lead to two sounds getting the same bytes.
 - A block can't be copied, made up or changed except by `resize` or `swap`, and an allocator can't be copied. The proofs rely on that, and test/misuse.sh has the compiler refuse each of them.
-- The examples above and the demo. In both, a take keeps every byte up to its reach, a pad keeps its old sound just when neither a swap nor a resize can hold the new one, and no other sound changes. demo/main.tests tries that in generated memories, and in every pattern of eight used or free parts. test/readme.sh checks that each example here is a file in examples/, and prints what it says.
+- The examples above and the demo. In both, a take keeps every byte up to its reach, a pad keeps its old sound just when neither a swap nor a resize can hold the new one, and no other sound changes. Their tests try that in generated memories, and in every pattern of eight used or free parts. test/readme.sh checks that each example here is a file in examples/, and prints what it says.
 - What `NoRoom`, `OutOfReach` and `BadCapacity` hold, and the message of each failure.
 
 The tests compare the lists and bits with a model (model.tests) after every call, on generated runs and in every reachable state of a memory of eight smallest blocks, with resizing and without. There, through a whole song and in a memory of 512 GiB, each answer also has to be exactly that of a plain allocator (plain.tests). The tests of that memory reserve 16 GiB for its table, but touch only a few pages. test/full_performance.stet checks each load, drop and refusal of 100 songs against a map of which sound is where. Times are measured, and not proved.

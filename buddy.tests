@@ -3,6 +3,7 @@
 // - strangers.tests, for a block that's given to the wrong allocator
 // - generated_runs.tests and every_state.tests, which make their calls through a Trial
 // - largest_memory.tests, for a memory of 512 GiB
+// - examples/ and demo/, for takes and pads
 
 import ./free_lists { has_same_table, largest_lists }
 import ./helpers { span_of }
