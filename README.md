@@ -1,7 +1,10 @@
 # buddy
-A binary buddy allocator that shares a sampling keyboard's fixed sound memory among short hits and long loops. It hands out offsets to blocks whose sizes are powers of two, can trim or grow them where they lie, and never moves one. You keep the memory itself: the allocator never sees it, so it can't disturb a sound.
+This package shares a sampling keyboard's fixed sound memory among short hits and long loops, so that sounds can come and go in the middle of a song. It's a binary buddy allocator. It tells you where each sound can go, in a few steps, and never moves one. You keep the memory itself, and the allocator never sees it.
 
-Add it to your project with `stet add PATH_TO_THIS_FOLDER keyboard/buddy`. Then put the line `  may use Random` below its entry in your package.stet, since each allocator draws a number to know its own blocks by. **Don't supply a constant if you ever make more than one allocator.** They could then take each other's blocks, and give two sounds the same bytes. If your keyboard has no source of randomness, [use a counter](#without-a-source-of-randomness).
+## Loading and dropping a sound
+Add the package to your project with `stet add PATH_TO_THIS_FOLDER keyboard/buddy`. Then put the line `  may use Random` below its entry in your package.stet, since each allocator draws a number to know its own blocks by.
+
+To *load* a sound, call `allocate`, and copy the sound into the block that you get. To *drop* it, give that block to `free`. In between, the block is *live*.
 
 ```stet
 import keyboard/buddy { Allocator }
@@ -23,58 +26,31 @@ fn main() {
 }
 ```
 
+**If you ever make more than one allocator, don't supply a constant for `Random`.** They could then take each other's blocks, and give two sounds the same bytes. If your keyboard has no source of randomness, [use a counter](#without-a-source-of-randomness).
+
+## The calls
 | Call | What it does |
 |-|-|
-| `Allocator.new(capacity)` | Starts with all of the memory free. Fails with `BadCapacity` unless that's a power of two from 256 bytes to 512 GiB. |
-| `allocate(size)` | Returns a `Block`, with its `offset` and `size`, or fails with `NoRoom`. The size is rounded up to a power of two, and to at least 256. A negative size panics. |
-| `resize(edit block, size)` | Trims or grows the block in place, or fails with `OutOfReach`, which has the size asked for and the block's reach. The size is rounded up to a multiple of 256, and to at least 256. A negative size panics. |
-| `reach(block)` | The largest size that the block could have now: from its offset to the next live block, or else to the end of the memory. |
-| `swap(edit block, size)` | Frees the block and replaces it with what `allocate(size)` then returns. Or it fails with `NoRoomToSwap`, which has the size asked for and the `largest` that it could have had, and you keep the old block. A negative size panics. |
+| `Allocator.new(capacity)` | Starts with all of the memory free. It fails with `BadCapacity` unless the capacity is a power of two from 256 bytes to 512 GiB. |
+| `allocate(size)` | Returns a `Block`, with its `offset` and `size`, or fails with `NoRoom`. The size is rounded up to a power of two, and to at least 256. |
 | `free(block)` | Takes all of the block back, and merges it with its free buddies. |
-| `largest_free()` | The size of the largest free block, or 0 if there's none. |
-| `free_bytes`, `capacity` | The total size of the free blocks, and of the memory. |
+| `resize(edit block, size)` | Trims or grows the block in place, or fails with `OutOfReach`, which has the size asked for and the block's `reach`. The size is rounded up to a multiple of 256, and to at least 256. |
+| `reach(block)` | Returns the largest size that the block could have now, which runs from its offset to the next live block, or else to the end of the memory. |
+| `swap(edit block, size)` | Frees the block and replaces it with what `allocate(size)` then returns. If there'd be no room, you keep the old block, and it fails with `NoRoomToSwap`, which has the size asked for and the `largest` that it could have had. |
+| `largest_free()` | Returns the size of the largest free block, or 0 if there's none. |
+| `free_bytes`, `capacity` | These are the total size of the free blocks, and the size of the memory. |
 
-A `Block` can't be copied or made up, and only `resize` and `swap` change it, so returning one twice or with the wrong size doesn't compile. Two things are up to you. A block that you never free stays in use. And `free`, `resize`, `reach` and `swap` panic on the block of an allocator that drew another number, so if you replace an allocator, don't give its blocks to the new one. Blocks aren't cleared between sounds, and nor are the bytes that one grows into.
+A `Block` can't be copied or made up, so freeing one twice or with the wrong size doesn't compile. The rest is up to you:
+- Keep each sound inside its block, and free the block when you're done, or it stays in use.
+- A negative size panics, and so does another allocator's block. So if you replace an allocator, don't give its blocks to the new one.
+- No call copies or clears any bytes, so a new or grown block holds whatever was there before.
+- A block's reach isn't reserved, so the next load may land in it.
+- A trimmed block's tail is free at once, but hits that settle there keep the large block from forming again until they go too. So trimming every sound can leave less room for long ones as a performance goes on.
 
-## Without a source of randomness
-Allocators that drew different numbers never take each other's blocks, so a plain counter serves as well as chance. Make all of your allocators from the same counter, even one that replaces another. You still need `may use Random`. A constant is only safe for a single allocator.
+## Changing a pad's sound
+A *pad* is a key or a button that plays one sound. To change that sound, call `swap`, so that the old sound's room counts for the new one. The new block may lie somewhere else, so read its offset again.
 
-```stet
-import keyboard/buddy { Allocator }
-
-// Keep just one, since a second would give the same numbers again.
-pub unique type Counter { draws: u64 }
-
-pub fn Counter.new() -> Counter { Counter { draws: 0 } }
-
-Counter is Random {
-  // Gives the numbers below `n` in turn. For an allocator, there are about 2^63 before one repeats.
-  fn below(edit self, n: Int) -> Int {
-    @draws = @draws +% 1
-    Int(@draws % u64(max(n, 1)))
-  }
-
-  fn bytes(self, _n: Int) -> List<u8> { panic("a counter has no random bytes") }
-}
-
-// Only the allocator draws from the counter, since other code may need real randomness.
-pub fn Counter.new_allocator(edit self, capacity: Int) -> Allocator {
-  with Random = edit self { Allocator.new(capacity) }
-}
-
-fn main() {
-  var counter = Counter.new()
-  var hits = counter.new_allocator(1024), loops = counter.new_allocator(1024)
-  (kick, drums) = (hits.allocate(256), loops.allocate(256))
-
-  hits.free(kick)
-  loops.free(drums)  // Giving this to `hits` would panic.
-  Console.print("{hits.free_bytes} and {loops.free_bytes} bytes free")  // 1024 and 1024 bytes free
-}
-```
-
-## Swapping a pad's sound
-A swap is a drop and then a load, so the old sound's room counts for the new one. But the new block is an aligned power of two, so a resized block may be refused even the size that it has. When a swap is refused, try resizing the old block to hold the new sound.
+A swap always gives an *aligned* block, whose size is a power of two and whose offset is a multiple of that size. So a resized block may be refused even the size that it has. When a swap is refused, try resizing the old block to hold the new sound.
 
 ```stet
 import keyboard/buddy { Allocator, Block }
@@ -116,10 +92,8 @@ fn main() {
 }
 ```
 
-The new block may lie where the old one did, or somewhere else, so read its offset again. Nothing is copied or cleared. A swap is refused just when the load would be, but then it drops nothing and changes nothing. If the resize is refused too, the most that would have fit is the larger of the two refusals' limits.
-
 ## Recording a take
-Begin by holding the largest free block, grow it to its whole reach if the player outlasts it, and trim it when they stop. A take is then turned away only if the memory is full, and stops early only at the last byte of its reach.
+A *take* is a sound that's recorded as it's played, so nobody knows its length at the start. Begin by holding the largest free block, grow it to its whole reach if the player outlasts it, and trim it when they stop. A take is then turned away only if the memory is full, and stops early only at the last byte of its reach.
 
 ```stet
 import keyboard/buddy { Allocator, Block }
@@ -176,65 +150,89 @@ fn main() {
 
 A load during the take gets another block or is refused, since a load can be tried again and a take can't. In an empty memory the take holds all of it, so every load is refused until it ends. If you must load meanwhile, ask for just the longest take that you allow, with `min(longest, allocator.largest_free())`, and end the take at that length.
 
-Trimming always succeeds, and the bytes past the new end are free at once. Growing succeeds exactly when every byte up to the new end is free and inside the memory. A block's reach isn't reserved, so the next load may land in it.
+The demo is a small keyboard that uses both of these examples while a loop plays. Run it with `stet build demo/main.stet -o tmp/demo && tmp/demo`.
 
-**The catch:** hits that settle in a loop's trimmed tail keep its large block from forming again until they go too. So trimming every sound can make a long run of swaps worse.
+## Without a source of randomness
+Allocators that drew different numbers never take each other's blocks, so a plain counter serves as well as chance. **A constant is only safe for a single allocator.** Make all of your allocators from the same counter, even one that replaces another. You still need `may use Random`.
 
-demo/main.stet is a small keyboard that loads, drops and swaps sounds, and records, grows and trims a take, while a loop plays. To run it: `stet build demo/main.stet -o tmp/demo && tmp/demo`.
+```stet
+import keyboard/buddy { Allocator }
+
+// Keep just one, since a second would give the same numbers again.
+pub unique type Counter { draws: u64 }
+
+pub fn Counter.new() -> Counter { Counter { draws: 0 } }
+
+Counter is Random {
+  // Gives the numbers below `n` in turn. For an allocator, there are about 2^63 before one repeats.
+  fn below(edit self, n: Int) -> Int {
+    @draws = @draws +% 1
+    Int(@draws % u64(max(n, 1)))
+  }
+
+  fn bytes(self, _n: Int) -> List<u8> { panic("a counter has no random bytes") }
+}
+
+// Only the allocator draws from the counter, since other code may need real randomness.
+pub fn Counter.new_allocator(edit self, capacity: Int) -> Allocator {
+  with Random = edit self { Allocator.new(capacity) }
+}
+
+fn main() {
+  var counter = Counter.new()
+  var hits = counter.new_allocator(1024), loops = counter.new_allocator(1024)
+  (kick, drums) = (hits.allocate(256), loops.allocate(256))
+
+  hits.free(kick)
+  loops.free(drums)  // Giving this to `hits` would panic.
+  Console.print("{hits.free_bytes} and {loops.free_bytes} bytes free")  // 1024 and 1024 bytes free
+}
+```
+
+## What's proved
+The proofs cover every capacity and any order of calls, as long as each block is only given to the allocator that it came from. These promises matter most:
+1. **No two sounds get the same bytes.** Live blocks never overlap or reach outside the memory. A call on one block changes no other, and `resize` never moves a block.
+2. **A request is refused only when there's no room.** A load is refused exactly when no aligned block that holds it would fit, though there may be a longer gap that isn't aligned. A swap is refused exactly when a load would be after the drop, and growth exactly when a byte that it needs is in a live block or outside the memory. Trimming is never refused.
+3. **A refusal changes nothing,** in the allocator or in your block.
+4. **No memory is lost.** Once everything is dropped, the memory is one whole block again, however the blocks were resized.
+5. **No call panics,** unless you give it a negative size.
+6. **After `Allocator.new`, each call takes a few steps for each size of block,** and always ends. The proofs count only the steps that search, halve and merge. `allocate`, `free`, `resize`, `reach` and `swap` never use the heap.
+
+These details are proved too:
+- `Allocator.new` accepts just the capacities in the table, and starts with one free block. Sizes are rounded just as the table says, and `reach` returns what it says.
+- A block from `allocate` or `swap` is aligned. Resizing a block to the size that it has changes nothing.
+- A swap that succeeds gives the same block as `free` and then `allocate`, and leaves the allocator exactly as they would. A refused one reports the size asked for, and the largest aligned block that would fit once the old one was dropped.
+- `free_bytes` is the capacity less the live blocks, and `largest_free()` is the size of the largest aligned block that would fit between them.
+- An allocator keeps all 63 bits of its number for life. If two drew different numbers, then `free`, `resize`, `reach` and `swap` on one never take a block from the other, because they check that on every call.
+- Even if it's given another's block, an allocator's table keeps proper lists, and bits that agree with them.
+
+The proofs say nothing about the sound memory itself, or about the heap running out in `Allocator.new`, which stops the program. To read the claims, start with proved.stet, which plays any performance through the public calls, and then buddy.stet. Your own `stet prove` repeats some of these proofs, which can take a few minutes the first time.
+
+## What's only tested
+- **A request gets the lower part of the smallest free block that holds it,** and of those the one that became free last. What a trim, a growth or a drop leaves became free in that call, and of two of one size, the lower is used first.
+- **Each step is short, and a call does no other slow work.** No call walks a list (test/long_lists.stet), or does work for each byte of a block (test/long_stretches.stet). The times below are measured.
+- **`Allocator.new` maps the whole table,** so no later call waits for a page. test/mapped_table.stet checks that on Linux. The pages aren't locked, so the operating system could still page them out.
+- **Different allocators draw different numbers,** with the counter above, and with random numbers, where it's a matter of chance (strangers.tests). If two did draw the same, a block that's out of range would still panic, but any other could lead to two sounds getting the same bytes.
+- **A caller can't copy an allocator, or copy, make up or change a block,** except by `resize` or `swap`. The proofs rely on that, and test/misuse.sh has the compiler refuse each misuse.
+- **The examples and the demo work as described.** A take keeps every byte up to its reach, a pad keeps its old sound just when neither a swap nor a resize can hold the new one, and no other sound changes. test/readme.sh checks that each example prints what it says.
+- **Each failure has the right message,** and `NoRoom`, `OutOfReach` and `BadCapacity` hold the right sizes.
+
+The tests compare the allocator with a model (model.tests) and a plain allocator (plain.tests) after every call, in generated runs and in every reachable state of a memory of 2 KiB. They also compare it with the plain allocator through a whole song, and in a memory of 512 GiB, for which they reserve 16 GiB but touch only a few pages. test/full_performance.stet checks 100 songs against a map of which sound is where.
 
 ## How it works
-- **A free list for each size** (free_lists.stet), linked both ways, so a block can leave from the middle when its buddy comes back.
-- **One bit for each pair of buddies,** flipped as either half is taken or returned. If a block comes back and finds it set, both halves are free and they merge.
-- **The links and bits are in a table of their own,** and not in the free blocks, so the sound memory can be on another chip. It has 8 bytes for each pair, which is 1/32 of the memory's size: 2 MiB for 64 MiB. `Allocator.new` sets it up. A table of half that size is possible, but calls took about 20% longer with one.
-- **Resizing flips the same bits** (stretches.stet). However many bytes change hands, only the pair at each end of them needs any work at each level. Free blocks stay aligned powers of two, so a resized block may go back as several.
-- **A swap reads those bits first,** to see how far the old block would merge. It only drops the block once it knows that the load will succeed.
+- **Each size of block, or *level*, has a free list** (free_lists.stet). A load halves a larger block if it has to, and the two halves are *buddies*. The lists are linked both ways, so a block can leave from the middle when its buddy comes back.
+- **Each pair of buddies has one bit,** which flips as either half is taken or returned. If a block comes back and finds it set, both halves are free and they merge (levels.stet).
+- **The links and bits are in a table of their own,** so the sound memory can be on another chip. The table is 1/32 of the memory's size, or 2 MiB for 64 MiB. One of half that size is possible, but calls took about 20% longer with it.
+- **Resizing flips the same bits** (stretches.stet). However many bytes change hands, only the pair at each end of them needs any work at each level. Free blocks stay aligned, so a resized block may go back as several.
+- **A swap reads those bits first,** and only drops the old block once it knows that the load will succeed.
 
-Most loads and drops neither halve nor merge, and those run no loop. All other calls do a fixed amount of work at each level that they pass. These times are for 64 MiB, which has 19 levels, on one core of a server. To get yours: `stet build bench/main.stet -o tmp/bench && tmp/bench`.
+Most loads and drops neither halve nor merge, and those run no loop. These times are for 64 MiB, which has 19 levels, on one core of a server. To get yours, run `stet build bench/main.stet -o tmp/bench && tmp/bench`.
 
-| Load | Calls | Total | Mean for a call |
+| Work | Calls | Total | Mean for a call |
 |-|-:|-:|-:|
 | A made-up performance of 4,700 songs, in nearly full memory | 504 million | 2.5 s | 4.9 ns |
 | Filling it with the smallest blocks, and dropping them at random | 10 million | 0.18 s | 17 ns |
 | Halving or merging at every level, in every call | 10 million | 0.5 s | 50 ns |
 | Growing a block over nearly all of the memory, and trimming it again | 10 million | 0.9 s | 90 ns |
 
-The bench also times a swap that halves or merges at every level. It takes about twice as long as a load or a drop that does.
-
-## What's proved
-These hold for every capacity up to 512 GiB, and any order of calls. An *aligned* block is one whose size is a power of two, and whose offset is a multiple of that size.
-- `Allocator.new` accepts exactly the capacities above, and `largest_free()` and `free_bytes` start as the whole capacity.
-- A block from `allocate` or `swap` is aligned, and inside the memory. Its size is the smallest power of two, from 256 up, that holds the request.
-- `allocate` is refused exactly when `largest_free()` is 0 or less than the size asked for.
-- `resize` never moves a block, and never refuses to trim. The new size is the smallest multiple of 256, from 256 up, that holds the request. Asking for the size that the block has changes nothing.
-- A refused `allocate`, `resize` or `swap` changes neither the allocator nor your block.
-- `free_bytes` falls and rises by exactly each block's size, or by how much that changed. After freeing an aligned block, `largest_free()` is at least its size.
-- Nothing panics, but for a negative size and the checks for another allocator's block.
-- `allocate`, `resize`, `reach`, `swap`, `free` and `largest_free()` always end, and the first five never use the heap.
-- Each of those calls searches, halves and merges in a few steps for each size level. The proofs count only those steps. That each is short, and that a call does no other slow work, is only tested.
-- An allocator keeps all 63 bits of the number that it drew, for life. If two drew different numbers, then `free`, `resize`, `reach` and `swap` on one never take a block from the other.
-- The allocator's table always holds proper lists, and bits that agree with them.
-
-These hold as long as each block is only given to the allocator that it came from. `free`, `resize`, `reach` and `swap` check that on every call, by the number that each block carries.
-- Live blocks never overlap or reach outside the memory, and resizing or swapping one changes no other.
-- Growth is refused exactly when a byte that it needs is in a live block or outside the memory.
-- `reach` is the distance from a block's offset to the next live block, or else to the end of the memory.
-- A swap that succeeds gives the same block as `free` and then `allocate`, and leaves the allocator exactly as they would.
-- A swap is refused exactly when that `allocate` would be. The refusal has the size asked for, and the size of the largest aligned block that would fit once the old one was dropped.
-- `free_bytes` is the capacity less the live blocks, and `largest_free()` is the size of the largest aligned block that would fit between them. So a load is refused only if no aligned block that holds it would fit, though there may be a longer gap that isn't aligned.
-- Free buddies always merge, so the memory is one whole block again once everything is dropped, however it was resized.
-- `free` and `reach` never panic, and `resize` and `swap` only do for a negative size.
-
-The proofs say nothing about the sound memory, which the allocator never sees, so keeping each sound inside its block is up to you. Nor do they cover the heap running out in `Allocator.new`, which stops the program.
-
-To read the claims, start with proved.stet, which plays any performance through the public calls. buddy.stet has the claims of each call, regions.stet says what a free block is, and proofs/ has the lemmas. Your own `stet prove` repeats some of these proofs, which takes up to a minute the first time.
-
-## What's only tested
-- Which free block a request gets: the lower part of the smallest that holds it, and of those the one that became free last. What a trim, a growth or a drop leaves became free in that call, and of two of one size, the lower is used first.
-- No call walks a list, or does work for each byte of a block. test/long_lists.stet makes each kind of call beside a list of millions of blocks, and gives up if that's slow. test/long_stretches.stet does the same for a block of nearly 64 MiB, which it grows, trims, swaps and drops a million times.
-- The whole table is mapped in `Allocator.new`. test/mapped_table.stet counts page faults, on Linux. The pages aren't locked, so a system that swaps could still take them away.
-- Different allocators draw different numbers, so that a stranger's block panics (strangers.tests). That's tested with the counter above, and with random numbers, where it's a matter of chance. If two did draw the same, a block that's out of range would still panic, but any other could lead to two sounds getting the same bytes.
-- A block can't be copied, made up or changed except by `resize` or `swap`, and an allocator can't be copied. The proofs rely on that, and test/misuse.sh has the compiler refuse each of them.
-- The examples above and the demo. In both, a take keeps every byte up to its reach, a pad keeps its old sound just when neither a swap nor a resize can hold the new one, and no other sound changes. Their tests try that in generated memories, and in every pattern of eight used or free parts. test/readme.sh checks that each example here is a file in examples/, and prints what it says.
-- What `NoRoom`, `OutOfReach` and `BadCapacity` hold, and the message of each failure.
-
-The tests compare the lists and bits with a model (model.tests) after every call, on generated runs and in every reachable state of a memory of eight smallest blocks, with resizing and without. There, through a whole song and in a memory of 512 GiB, each answer also has to be exactly that of a plain allocator (plain.tests). The tests of that memory reserve 16 GiB for its table, but touch only a few pages. test/full_performance.stet checks each load, drop and refusal of 100 songs against a map of which sound is where. Times are measured, and not proved.
+A swap that halves or merges at every level takes about twice as long as a load or a drop that does.
