@@ -206,7 +206,7 @@ These details are proved too:
 - An allocator keeps all 63 bits of its number for life. If two drew different numbers, then `free`, `resize`, `reach` and `swap` on one never take a block from the other, because they check that on every call.
 - Even if it's given another's block, an allocator's table keeps proper lists, and bits that agree with them.
 
-The proofs say nothing about the sound memory itself, or about the heap running out in `Allocator.new`, which stops the program. To read the claims, start with proved.stet, which plays any performance through the public calls, and then buddy.stet. Your own `stet prove` repeats some of these proofs, which can take a few minutes the first time.
+The proofs say nothing about the sound memory itself, or about the heap running out in `Allocator.new`, which stops the program. To read the claims, start with proved.stet, which plays any performance through the public calls, and then buddy.stet. Your own `stet prove` repeats some of these proofs, which takes about a minute the first time.
 
 ## What's only tested
 - **A request gets the lower part of the smallest free block that holds it,** and of those the one that became free last. What a trim, a growth or a drop leaves became free in that call, and of two of one size, the lower is used first.

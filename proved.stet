@@ -4,7 +4,7 @@
 // - An allocator takes back its own live blocks (`free_live`), and never takes a block with another
 //   number (`strangers_share_no_block`).
 //
-// They use only what a caller can. Users can't import this file.
+// They make only the calls that a caller can. Users can't import this file.
 
 import ./buddy { Allocator, BadCapacity, Block, live_bytes_can_return }
 

@@ -26,7 +26,7 @@ inline fn update_live(
 
 // A live block's bytes don't count as free, so giving them back can't take the free total past the
 // capacity. `free` and `resize` would take a block that did for a stranger's.
-pub proof fn live_bytes_can_return(allocator: Allocator, block: Block) {
+internal proof fn live_bytes_can_return(allocator: Allocator, block: Block) {
   claim if allocator.holds(block) { allocator.free_bytes + block.size <= allocator.capacity }
 
   // The live total is this block's size plus the others', and theirs isn't negative.
