@@ -123,6 +123,8 @@ fn highest_if_freed(
   var low = start, high = stop
   for level in 1..top {
     invariant is_edge(top, level, low) and is_edge(top, level, high) and low < high
+
+    // Of this level's blocks, just those in `low..high` would become wholly free.
     invariant if is_proper { changes_just(update, level, low, high) }
     invariant FreeLists.is_buddy_free.calls.size <= 2 * (level - 1)
 
